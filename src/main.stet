@@ -1,0 +1,36 @@
+// The command: reads a stage, and says what's on it.
+import cli
+import io
+import system
+import ./stage { Stage }
+import ./stage_file
+
+// Finds a repeating route that keeps every plate spinning.
+data Options {
+  stage: cli.FileOrDash,  // the layout of the stage, or - for standard input
+}
+
+Options is cli.Cli { stage as "STAGE" }
+
+type Failure { exit_code: u8, message: Text }
+
+fn bad_input(take message: Text) -> Failure { Failure { exit_code: 2, message } }
+
+fn read_stage(file: cli.FileOrDash) -> Stage {
+  bytes = io.reader_or_stdin(file.path()).read_all() catch e { fail bad_input("{e}") }
+  text = bytes.utf8() else fail bad_input("{file.text()}: it isn't UTF-8 text")
+  stage_file.parse(text) catch mistake { fail bad_input("{file.text()}: {mistake.message()}") }
+}
+
+fn run(options: Options) -> u8 {
+  stage = read_stage(options.stage)
+  Console.print(stage.plates.size.with_noun("plate", "plates"))
+  0
+}
+
+fn main() -> u8 {
+  options = cli.read<Options>("plates") catch e { return cli.report(e) }
+  run(options) catch failure {
+    io.report(failure.exit_code, "plates: {system.unquoted_line(failure.message)}")
+  }
+}

@@ -1,0 +1,93 @@
+// Reads the text in which a performer lays out her stage:
+//
+//     speed 3.5                                   # metres a second
+//     plate Old Blue at 1.5 2 lasts 12 spin 0.8   # metres, and then seconds
+import unicode
+import ./frames { Millis }
+import ./stage { Coordinate, Plate, Speed, Spot, Stage }
+
+pub table Problem | message: Str {
+  unknown_line    | "expected `speed METRES_A_SECOND` or `plate NAME at X Y lasts SECONDS spin SECONDS`"
+  bad_speed       | "the speed must be from 0.001 to 1000 metres a second, with up to three decimals"
+  bad_position    | "a position must be from -1000 to 1000 metres, with up to three decimals"
+  bad_time        | "a time must be from 0.001 to 3600 seconds, with up to three decimals"
+  bad_name        | "a name can't hold control characters"
+  repeated_name   | "another plate already has this name"
+  repeated_speed  | "the speed was already given"
+  no_speed        | "there's no `speed` line"
+  no_plates       | "there's no `plate` line"
+}
+
+// `line` is none if the problem is with the file as a whole.
+pub data Mistake { line: Int?, problem: Problem }
+
+pub fn Mistake.message(self) -> Text {
+  if @line is some(number) { "line {number}: {@problem.message}" } else { @problem.message }
+}
+
+type Thousandths = Decimal(3)
+
+fn thousandths(word: Str) -> Int? { (try Thousandths.read(word)).units }
+
+fn read_speed(word: Str) -> Speed {
+  number = thousandths(word) else fail Problem.bad_speed
+  Speed.of(number) else fail Problem.bad_speed
+}
+
+fn read_coordinate(word: Str) -> Coordinate {
+  number = thousandths(word) else fail Problem.bad_position
+  Coordinate.of(number) else fail Problem.bad_position
+}
+
+fn read_time(word: Str) -> Millis {
+  number = thousandths(word) else fail Problem.bad_time
+  if number == 0 { fail Problem.bad_time }
+  Millis.of(number) else fail Problem.bad_time
+}
+
+// Reads the words after `plate`. The name is all that comes before the last seven.
+fn read_plate(words: [Str]) -> Plate {
+  [_, .., "at", x, y, "lasts", lasts, "spin", spin] = words else fail Problem.unknown_line
+  name = words[..words.size - 7].join(" ")
+  if name.chars.any(c => c.is_unsafe_to_print()) { fail Problem.bad_name }
+
+  Plate {
+    name,
+    spot: Spot { x: read_coordinate(x), y: read_coordinate(y) },
+    lasts: frames.within(read_time(lasts)),
+    spin: frames.covering(read_time(spin)),
+  }
+}
+
+// What the lines so far have said.
+type Draft { speed: Speed? = none, plates: List<Plate> = [], names: Set<Text> = Set() }
+
+fn Draft.read_line(edit self, line: Str) {
+  words = line.cut('#').0.words().list()
+  match words {
+    [] => {}
+    ["speed", speed] => {
+      if @speed is not none { fail Problem.repeated_speed }
+      @speed = read_speed(speed)
+    }
+    ["plate", ..] => {
+      plate = read_plate(words[1..])
+      key = unicode.name_key(plate.name)
+      if @names.has(key) { fail Problem.repeated_name }
+      @names.add(key)
+      @plates.push(plate)
+    }
+    else => fail Problem.unknown_line
+  }
+}
+
+pub fn parse(text: Str) -> Stage {
+  var draft = Draft {}
+  for index, line in text.trim_prefix("\u{feff}").lines() {
+    draft.read_line(line) catch problem { fail Mistake { line: index + 1, problem } }
+  }
+
+  speed = draft.speed else fail Mistake { line: none, problem: :no_speed }
+  if draft.plates.is_empty() { fail Mistake { line: none, problem: :no_plates } }
+  Stage { speed, plates: draft.plates }
+}

@@ -1,0 +1,48 @@
+fn with_plate(words: Str) -> Stage { parse("speed 1\nplate {words}") }
+
+test "reads a stage, and rounds its times against the performer" {
+  text =
+    "\u{feff}# A duo\r\nplate Old  Blue at -1.5 2 lasts 12.039 spin 0.801 # heavy\n\n\tspeed 3.5"
+  blue = Plate { name: "Old Blue", spot: Spot { x: -1500, y: 2000 }, lasts: 300, spin: 21 }
+  expect parse(text) == Stage { speed: 3500, plates: [blue] }
+}
+
+test "a name may hold numbers and the file's own words" {
+  expect with_plate("2 at 3 at 0 0 lasts 1 spin 1").plates[0].name == "2 at 3"
+}
+
+test "takes the ends of each range" {
+  plate = with_plate("A at -1000 1000 lasts 3600 spin 0.001").plates[0]
+  expect plate.lasts == 90_000 and plate.spin == 1
+}
+
+test "refuses numbers that are out of range or too fine" {
+  time = each("0", "-1", "3600.001", "0.0001", "soon", "NaN", "99999999999999999999")
+  expect with_plate("A at 0 0 lasts {time} spin 1") fails Mistake { line: 2, problem: :bad_time }
+  expect with_plate("A at 0 0 lasts 1 spin {time}") fails Mistake { line: 2, problem: :bad_time }
+  expect with_plate("A at 0 1000.001 lasts 1 spin 1") fails Mistake { problem: :bad_position, .. }
+  expect parse("speed 0") fails Mistake { line: 1, problem: :bad_speed }
+}
+
+test "refuses a line that it doesn't know" {
+  line = each("plate at 0 0 lasts 1 spin 1", "plate A at 0 lasts 1 spin 1", "speed 1 2", "pole")
+  expect parse(line) fails Mistake { line: 1, problem: :unknown_line }
+}
+
+test "refuses what's missing, repeated or unprintable" {
+  expect parse("") fails Mistake { line: none, problem: :no_speed }
+  expect parse("speed 1") fails Mistake { line: none, problem: :no_plates }
+  expect parse("speed 1\nspeed 1") fails Mistake { line: 2, problem: :repeated_speed }
+  expect with_plate("A at 0 0 lasts 1 spin 1\nplate a at 1 1 lasts 1 spin 1") fails Mistake {
+    line: 3,
+    problem: :repeated_name,
+  }
+
+  expect with_plate("A\u{1b} at 0 0 lasts 1 spin 1") fails Mistake { line: 2, problem: :bad_name }
+}
+
+test "a damaged file is read or refused, and never panics" (position: u8, byte: u8) {
+  var bytes = copy "speed 3.5 # fast\nplate Old Blue at -1.5 2 lasts 12 spin 0.8\n".bytes
+  bytes[Int(position) % bytes.size] = byte
+  _ = parse(bytes.utf8_lossy()) catch _ { return }
+}

@@ -1,0 +1,7 @@
+#!/bin/sh
+# Runs the built program, $PROGRAM, in an empty folder.
+set -e
+
+printf 'speed 2\nplate Solo at 0 0 lasts 4 spin 1\n' > solo
+"$PROGRAM" solo | grep -q '1 plate'
+"$PROGRAM" --help | grep -q usage
