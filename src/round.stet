@@ -1,0 +1,90 @@
+// One lap of a route, timed to the frame. It may or may not keep the plates up.
+import ./stage { Stage, can_run }
+
+// She takes hold of a plate's pole at `start`, spins it, bows, and then runs to the next stop.
+pub data Stop { plate: Size, start: Int, spin: Int, bow: Int, run: Int }
+  where start >= 0, spin >= 1, bow >= 0, run >= 0
+
+pub inline fn Stop.lets_go(self) -> Int { @start + @spin }
+pub inline fn Stop.sets_off(self) -> Int { @start + @spin + @bow }
+pub inline fn Stop.end(self) -> Int { @start + @spin + @bow + @run }
+
+// A pause of `frames` after the spin at the stop with the index `after`.
+pub data Bow { after: Size, frames: Size }
+
+pub const no_bow = Bow { after: 0, frames: 0 }
+
+pub type Round { pub readonly stops: List<Stop>, pub readonly frames: Int }
+  // Each stop begins as the one before it ends, and the last one ends at the seam.
+  claim @stops.size >= 1 and @stops[0].start == 0 and @stops[@stops.size - 1].end() == @frames
+  claim every i in 1..@stops.size { @stops[i].start == @stops[i - 1].end() }
+  // Travel, spinning and bows add up to the exact frame count.
+  claim @frames == @stops.sum(stop => stop.run + stop.spin + stop.bow)
+  claim every stop in @stops { stop.end() <= @frames }
+
+// Returns the index that follows `index` in a loop of `count` stops.
+pub fn next_index(index: Size, count: Size) -> Size {
+  require index < count
+  claim result < count
+
+  if index + 1 == count { 0 } else { index + 1 }
+}
+
+// Whether the round gives her the time for each spin, and for each run, including the last one.
+pub spec fn is_performable(round: Round, stage: Stage) -> Bool {
+  stops = round.stops
+  (every stop in stops { stop.plate < stage.plates.size }) and every i in 0..stops.size {
+    here = stage.plates[stops[i].plate]
+    next = stage.plates[stops[if i + 1 == stops.size { 0 } else { i + 1 }].plate]
+    stops[i].spin == here.spin and can_run(here.spot, next.spot, stage.speed, stops[i].run)
+  }
+}
+
+// Times a route, which lists the index of the plate at each stop.
+pub fn schedule(stage: Stage, route: [Size], bow: Bow = no_bow) -> Round {
+  require bow.after < route.size
+  require every plate in route { plate < stage.plates.size }
+  claim is_performable(result, stage)
+  claim result.stops.size == route.size
+  claim every i, stop in result.stops {
+    stop.plate == route[i] and stop.bow == if i == bow.after { bow.frames } else { 0 }
+  }
+
+  var stops = List<Stop>(), clock = 0
+  stops.reserve(route.size)
+  for i, plate in route {
+    invariant stops.size == i
+    invariant if i == 0 { clock == 0 } else { stops[0].start == 0 and stops[i - 1].end() == clock }
+    invariant every k in 0..i {
+      stops[k].plate == route[k]
+        and stops[k].spin == stage.plates[route[k]].spin
+        and stops[k].run == stage.run(route[k], route[next_index(k, route.size)])
+    }
+
+    stop = Stop {
+      plate,
+      start: clock,
+      spin: stage.plates[plate].spin,
+      bow: if i == bow.after { bow.frames } else { 0 },
+      run: stage.run(plate, route[next_index(i, route.size)]),
+    }
+
+    clock = stop.end()
+    stops.push(stop)
+  }
+
+  Round { stops, frames: clock }
+}
+
+// The frames of a round, by how she spends them.
+pub data Totals { running: Int, spinning: Int, bowing: Int }
+
+pub fn Round.totals(self) -> Totals {
+  claim result.running + result.spinning + result.bowing == @frames
+
+  Totals {
+    running: @stops.sum(stop => stop.run),
+    spinning: @stops.sum(stop => stop.spin),
+    bowing: @stops.sum(stop => stop.bow),
+  }
+}

@@ -1,0 +1,41 @@
+// Stages and routes for the tests.
+import random
+import ./frames { Frames }
+import ./stage { Plate, Spot, Stage }
+
+// Returns a row of poles that are one frame apart for each step of x. A plate is (x, lasts, spin).
+pub fn row(plates: [(Int, Frames, Frames)]) -> Stage {
+  var made = List<Plate>()
+  for i, (x, lasts, spin) in plates {
+    made.push(Plate { name: "P{i}", spot: Spot { x: x * 1000, y: 0 }, lasts, spin })
+  }
+
+  Stage { speed: 25_000, plates: made }
+}
+
+type Small = Int where 0 <= it <= 3
+type Life = Int where 0 <= it <= 40
+data SmallPlate { x: Small, y: Small, lasts: Life, spin: Small }
+
+// A stage of up to four plates, with numbers so small that ties are common, and a route on it.
+pub data Sample { first: SmallPlate, others: [SmallPlate?; 3], extra_stops: [Small?; 5], seed: u8 }
+
+pub fn Sample.stage(self) -> Stage {
+  var plates = List<Plate>()
+  for i, plate in [@first] + @others.filter_map(other => other) {
+    spot = Spot { x: plate.x * 1000, y: plate.y * 1000 }
+    plates.push(Plate { name: "P{i}", spot, lasts: plate.lasts, spin: plate.spin + 1 })
+  }
+
+  Stage { speed: 25_000, plates }
+}
+
+// Returns a route that visits every plate, and some of them more than once.
+pub fn Sample.route(self) -> List<Size> {
+  count = @stage().plates.size
+  var route = List<Size>(), rng = random.new(@seed)
+  for plate in 0..count { route.push(plate) }
+  for plate in @extra_stops.filter_map(stop => stop) { route.push(plate % count) }
+  rng.shuffle(edit route)
+  route
+}
