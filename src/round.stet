@@ -21,6 +21,9 @@ pub type Round { pub readonly stops: List<Stop>, pub readonly frames: Int }
   // Travel, spinning and bows add up to the exact frame count.
   claim @frames == @stops.sum(stop => stop.run + stop.spin + stop.bow)
   claim every stop in @stops { stop.end() <= @frames }
+  claim every i in 0..@stops.size {
+    every j in i..@stops.size { @stops[i].start <= @stops[j].start }
+  }
 
 // Returns the index that follows `index` in a loop of `count` stops.
 pub fn next_index(index: Size, count: Size) -> Size {

@@ -1,0 +1,35 @@
+// A slow, plain model of the act, written from the spec. It uses none of the program's timing code.
+import ./stage { Stage }
+
+fn frames_between(stage: Stage, from: Size, to: Size) -> Int {
+  across = stage.plates[from].spot.x - stage.plates[to].spot.x
+  back = stage.plates[from].spot.y - stage.plates[to].spot.y
+  var count = 0
+  while (count * stage.speed).pow(2) < 25 * 25 * (across * across + back * back) { count += 1 }
+  count
+}
+
+// Returns the plate that's in her hand at each frame of a lap, if there's one.
+pub fn hands(stage: Stage, route: [Size], bow_after: Size = 0, bow: Size = 0) -> List<Size?> {
+  var held = List<Size?>()
+  for i, plate in route {
+    for _ in 0..stage.plates[plate].spin { held.push(plate) }
+    if i == bow_after { held.grow_by(bow, none) }
+    for _ in 0..frames_between(stage, plate, route[(i + 1) % route.size]) { held.push(none) }
+  }
+
+  held
+}
+
+// Plays five laps a frame at a time, and returns the first plate to fall and the frame.
+pub fn first_fall(stage: Stage, held: [Size?]) -> (Size, Int)? {
+  var waited = List.filled(stage.plates.size, 0)
+  for frame in 0..5 * held.size {
+    for index, plate in stage.plates {
+      waited[index] = if held[frame % held.size] == index { 0 } else { waited[index] + 1 }
+      if waited[index] > plate.lasts { return (index, frame) }
+    }
+  }
+
+  none
+}
