@@ -1,0 +1,83 @@
+// Improves a route by simulated annealing: it tries small changes, keeps those that help, and early
+// on also keeps some that hurt, to get out of dead ends.
+import random
+import ./round { schedule }
+import ./stage { Stage }
+import ./waits
+
+// The index of the plate at each stop.
+pub type Route = List<Size>
+
+// An extra stop has to lengthen the bow by more than this many frames, or routes would grow long
+// and hard to learn for little gain.
+const stop_price = 8
+
+// How good a route is. The fields are compared in order, and less is better.
+pub data Score {
+  lateness: Int,
+  price: Int,  // that of the stops, less the longest gap
+  frames: Int,
+}
+
+pub Score is Ordered
+
+pub data Attempt { route: Route, score: Score }
+
+pub fn attempt(stage: Stage, take route: Route) -> Attempt {
+  round = schedule(stage, route)
+  found = waits.of(stage, round)
+  lateness = waits.lateness(found)
+  gap = if lateness == 0 { waits.longest_gap(found).frames } else { 0 }
+  score = Score { lateness, price: route.size * stop_price - gap, frames: round.frames }
+  Attempt { route, score }
+}
+
+// The score as one number, so that a step can give up a little of one part for much of another.
+fn Score.energy(self) -> F64 { F64(@lateness) + F64(@price) / 4.0 + F64(@frames) / 100.0 }
+
+// Returns a route with one random change, or none if that leaves a plate out.
+fn changed(route: [Size], plate_count: Size, edit rng: random.Rng) -> Route? {
+  var next: Route = copy route
+  a = rng.below(route.size)
+  b = rng.below(route.size)
+  (low, high) = (min(a, b), max(a, b))
+  match rng.below(7) {
+    0 => next.insert(a, Size(rng.below(plate_count)))
+    1 => _ = next.remove(a)
+    2 => next[a] = Size(rng.below(plate_count))
+    3 => next.swap(a, b)
+    4 => next[low..high + 1].reverse()
+    5 => {
+      plate = next.remove(a)
+      next.insert(b, plate)
+    }
+    else => next = route[high..] + route[low..high] + route[..low]
+  }
+
+  // She never spins the same plate twice running, even across the seam.
+  next.dedup()
+  if next.size > 1 and next[0] == next[next.size - 1] { _ = next.pop() }
+
+  var is_visited = List.filled(plate_count, false)
+  for plate in next { is_visited[plate] = true }
+  if is_visited.has(false) { none } else { next }
+}
+
+// Returns the best route that it sees in this many changes.
+pub fn improve(stage: Stage, start: Attempt, changes: Size, edit rng: random.Rng) -> Attempt {
+  var best = start, current = start
+
+  // At first, a change that costs as much as an average stop is often kept.
+  hot = F64(start.score.frames) / F64(start.route.size) / 2.0
+  for step in 0..changes {
+    route = changed(current.route, stage.plates.size, edit rng) else continue
+    next = attempt(stage, route)
+    if next.score < best.score { best = next }
+
+    temperature = hot * 0.02.pow(F64(step) / F64(changes))
+    harm = next.score.energy() - current.score.energy()
+    if harm <= 0.0 or rng.float() < (-harm / temperature).exp() { current = next }
+  }
+
+  best
+}

@@ -1,0 +1,37 @@
+import ./model
+import ./samples { Sample, row }
+
+const quick = Settings { changes: 300 }
+
+fn Act.route(self) -> List<Size> { @show.round.stops.map(stop => stop.plate) }
+
+fn Act.visits(self, plate: Size) -> Int { @route().count(each_plate => each_plate == plate) }
+
+test "she returns more often to a weak plate" {
+  act = plan(row([(-4, 60, 1), (0, 9, 1), (4, 60, 1), (3, 60, 3)]), quick)
+  expect act.show.fall is none
+  expect [act.visits(0), act.visits(1), act.visits(2), act.visits(3)] == [1, 3, 1, 1]
+}
+
+test "one plate is spun once, and she bows for as long as it lasts" {
+  act = plan(row([(0, 50, 5)]), quick)
+  expect act.route() == [0] and act.show.round.frames == 55
+}
+
+test "the best attempt at an impossible stage drops the weak plate" {
+  act = plan(row([(0, 100, 1), (10, 5, 1)]), quick)
+  expect act.gap is none and act.show.fall?.plate == 1
+}
+
+test "the model agrees with each plan, and allows no longer bow" (sample: Sample) {
+  stage = sample.stage()
+  act = plan(stage, Settings { seed: sample.seed, changes: 10 })
+  gap = act.gap else round.no_bow
+  held = model.hands(stage, act.route(), gap.after, gap.frames)
+  expect act.show.round.frames == held.size
+  expect act.show.fall.map(fall => (fall.plate, fall.frame)) == model.first_fall(stage, held)
+  for after in 0..act.route().size {
+    longer = model.hands(stage, act.route(), after, gap.frames + 1)
+    expect model.first_fall(stage, longer) is not none
+  }
+}
