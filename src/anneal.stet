@@ -36,12 +36,12 @@ pub fn attempt(stage: Stage, take route: Route) -> Attempt {
 fn Score.energy(self) -> F64 { F64(@lateness) + F64(@price) / 4.0 + F64(@frames) / 100.0 }
 
 // Returns a route with one random change, or none if that leaves a plate out.
-fn changed(route: [Size], plate_count: Size, edit rng: random.Rng) -> Route? {
+fn changed(route: [Size], plate_count: Size, heat: Heat, edit rng: random.Rng) -> Route? {
   var next: Route = copy route
   a = rng.below(route.size)
   b = rng.below(route.size)
   (low, high) = (min(a, b), max(a, b))
-  match rng.below(7) {
+  match rng.below(8) {
     0 => next.insert(a, Size(rng.below(plate_count)))
     1 => _ = next.remove(a)
     2 => next[a] = Size(rng.below(plate_count))
@@ -51,6 +51,8 @@ fn changed(route: [Size], plate_count: Size, edit rng: random.Rng) -> Route? {
       plate = next.remove(a)
       next.insert(b, plate)
     }
+    // In a hot run this would undo the starts that have several tours.
+    6 if heat is :warm => next.remove_range(low, high)
     else => next = route[high..] + route[low..high] + route[..low]
   }
 
@@ -63,18 +65,29 @@ fn changed(route: [Size], plate_count: Size, edit rng: random.Rng) -> Route? {
   if is_visited.has(false) { none } else { next }
 }
 
-// Returns the best route that it sees in this many changes.
-pub fn improve(stage: Stage, start: Attempt, changes: Size, edit rng: random.Rng) -> Attempt {
-  var best = start, current = start
+// How much harm a change may do at first, as a share of an average stop's frames. A hot run soon
+// forgets its start, and a warm one stays near it.
+pub table Heat | share: F64 {
+  hot          | 0.5
+  warm         | 0.1
+}
 
-  // At first, a change that costs as much as an average stop is often kept.
-  hot = F64(start.score.frames) / F64(start.route.size) / 2.0
+// Returns the best route that it sees in this many changes.
+pub fn improve(
+  stage: Stage,
+  start: Attempt,
+  heat: Heat,
+  changes: Size,
+  edit rng: random.Rng,
+) -> Attempt {
+  var best = start, current = start
+  first_temperature = heat.share * F64(start.score.frames) / F64(start.route.size)
   for step in 0..changes {
-    route = changed(current.route, stage.plates.size, edit rng) else continue
+    route = changed(current.route, stage.plates.size, heat, edit rng) else continue
     next = attempt(stage, route)
     if next.score < best.score { best = next }
 
-    temperature = hot * 0.02.pow(F64(step) / F64(changes))
+    temperature = first_temperature * 0.02.pow(F64(step) / F64(changes))
     harm = next.score.energy() - current.score.energy()
     if harm <= 0.0 or rng.float() < (-harm / temperature).exp() { current = next }
   }

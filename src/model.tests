@@ -33,3 +33,33 @@ pub fn first_fall(stage: Stage, held: [Size?]) -> (Size, Int)? {
 
   none
 }
+
+// Whether any route goes on forever. It follows all that she could do from a fresh start, and then
+// strikes out each state that has no way onward, until none is left to strike.
+pub fn has_route(stage: Stage) -> Bool {
+  // A state is where she stands and how long each plate has waited.
+  var states: List<(Size, List<Int>)> = [(0, List.filled(stage.plates.size, 0))]
+  var numbers = Map.of_pairs([(states[0], 0)]), onward = List<List<Int>>()
+  while onward.size < states.size {
+    (at, waited) = copy states[onward.size]
+    var ways = List<Int>()
+    for to, plate in stage.plates {
+      elapsed = frames_between(stage, at, to) + plate.spin
+      if waited[to] + elapsed - plate.spin > plate.lasts { continue }
+      next = List.filled_by(waited.size, i => if i == to { 0 } else { waited[i] + elapsed })
+      if any i in 0..next.size { next[i] > stage.plates[i].lasts } { continue }
+
+      ways.push(numbers.get_or_insert((to, next), states.size))
+      if numbers.size > states.size { states.push((to, next)) }
+    }
+
+    onward.push(ways)
+  }
+
+  var is_open = List.filled(states.size, true)
+  loop {
+    still_open = onward.map(ways => ways.any(way => is_open[way]))
+    if still_open == is_open { return is_open[0] }
+    is_open = still_open
+  }
+}

@@ -1,6 +1,7 @@
 // Plans the act: looks for a route, and then puts the bow in its longest gap.
 import random
 import ./anneal { Attempt, Route }
+import ./explore
 import ./round { Bow, schedule }
 import ./show { Show }
 import ./stage { Stage }
@@ -11,15 +12,20 @@ pub type Effort = Int where 1 <= it <= 1000
 pub data Settings {
   seed: Int = 1,
   effort: Effort = 1,
-  changes: Size = 40_000,  // for each run of annealing. Tests pass fewer
+  changes: Size = 40_000,     // for each run of annealing. Tests pass fewer
+  budget: Size = 40_000_000,  // for trying every order
 }
 
-pub data Act {
-  show: Show,
-  gap: Bow?,  // the longest gap, or none if a plate falls
-}
+pub type Verdict =
+  | endless(gap: Bow)  // the loop's longest gap, which its bow fills
+  | impossible         // every order of visits was ruled out
+  | not_found
+
+// Unless the verdict is `endless`, the show is the best attempt.
+pub data Act { show: Show, verdict: Verdict }
 
 const restarts = 12
+const polishes = 6
 
 // Returns a route that always goes to the nearest plate that it hasn't visited.
 fn nearest_first(stage: Stage) -> Route {
@@ -32,8 +38,8 @@ fn nearest_first(stage: Stage) -> Route {
   route
 }
 
-fn best_attempt(stage: Stage, settings: Settings) -> Attempt {
-  var rng = random.new(settings.seed)
+// Anneals from several starts, and returns the best that it sees.
+fn best_from_tours(stage: Stage, settings: Settings, edit rng: random.Rng) -> Attempt {
   tour = nearest_first(stage)
   var best = anneal.attempt(stage, tour)
   for restart in 0..restarts * settings.effort {
@@ -43,7 +49,7 @@ fn best_attempt(stage: Stage, settings: Settings) -> Attempt {
     var route = Route()
     for _ in 0..tours { route.extend(tour) }
 
-    found = anneal.improve(stage, anneal.attempt(stage, route), settings.changes, edit rng)
+    found = anneal.improve(stage, anneal.attempt(stage, route), :hot, settings.changes, edit rng)
     if found.score < best.score { best = found }
   }
 
@@ -52,16 +58,30 @@ fn best_attempt(stage: Stage, settings: Settings) -> Attempt {
 
 pub fn plan(stage: Stage, settings: Settings = Settings {}) -> Act {
   claim identical(result.show.stage, stage)
-  claim (result.gap is none) == (result.show.fall is not none)
+  claim (result.verdict is :endless(_)) == (result.show.fall is none)
 
-  best = best_attempt(stage, settings)
-  gap: Bow? = if best.score.lateness == 0 {
-    waits.longest_gap(waits.of(stage, schedule(stage, best.route)))
-  } else {
-    none
+  var rng = random.new(settings.seed), if_late = Verdict.not_found
+  var best = best_from_tours(stage, settings, edit rng)
+  if best.score.lateness > 0 {
+    match explore.search(stage, settings.budget * settings.effort) {
+      :found(route) => best = anneal.attempt(stage, route)
+      :impossible => if_late = :impossible
+      :gave_up => {}
+    }
   }
 
-  judged = show.judge(stage, schedule(stage, best.route, gap else round.no_bow))
-  if (gap is none) != (judged.fall is not none) { panic("the search misjudged its own route") }
-  Act { show: judged, gap }
+  for _ in 0..polishes * settings.effort {
+    best = anneal.improve(stage, best, :warm, settings.changes, edit rng)
+  }
+
+  if best.score.lateness > 0 {
+    attempt = show.judge(stage, schedule(stage, best.route))
+    if attempt.fall is none { panic("the search misjudged its own route") }
+    return Act { show: attempt, verdict: if_late }
+  }
+
+  gap = waits.longest_gap(waits.of(stage, schedule(stage, best.route)))
+  endless = show.judge(stage, schedule(stage, best.route, gap))
+  if endless.fall is not none { panic("the search misjudged its own route") }
+  Act { show: endless, verdict: :endless(gap) }
 }

@@ -20,18 +20,33 @@ test "one plate is spun once, and she bows for as long as it lasts" {
 
 test "the best attempt at an impossible stage drops the weak plate" {
   act = plan(row([(0, 100, 1), (10, 5, 1)]), quick)
-  expect act.gap is none and act.show.fall?.plate == 1
+  expect act.verdict is :impossible and act.show.fall?.plate == 1
 }
 
 test "the model agrees with each plan, and allows no longer bow" (sample: Sample) {
   stage = sample.stage()
   act = plan(stage, Settings { seed: sample.seed, changes: 10 })
-  gap = act.gap else round.no_bow
+  gap = if act.verdict is :endless(bow) { bow } else { round.no_bow }
   held = model.hands(stage, act.route(), gap.after, gap.frames)
   expect act.show.round.frames == held.size
   expect act.show.fall.map(fall => (fall.plate, fall.frame)) == model.first_fall(stage, held)
   for after in 0..act.route().size {
     longer = model.hands(stage, act.route(), after, gap.frames + 1)
     expect model.first_fall(stage, longer) is not none
+  }
+}
+
+test "a search that was cut short doesn't call the stage impossible" {
+  stage = row([(0, 7, 1), (2, 7, 1), (4, 7, 1)])
+  expect plan(stage, quick).verdict is :impossible
+  expect plan(stage, Settings { ..quick, budget: 0 }).verdict is :not_found
+}
+
+test "a small stage gets a loop just when it has one" (sample: Sample) {
+  verdict = plan(sample.stage(), Settings { changes: 0 }).verdict
+  if model.has_route(sample.stage()) {
+    expect verdict is :endless(_)
+  } else {
+    expect verdict is :impossible
   }
 }
