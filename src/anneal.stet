@@ -75,13 +75,13 @@ pub table Heat | share: F64 {
 // Returns the best route that it sees in this many changes.
 pub fn improve(
   stage: Stage,
-  start: Attempt,
+  take start: Attempt,
   heat: Heat,
   changes: Size,
   edit rng: random.Rng,
 ) -> Attempt {
-  var best = start, current = start
   first_temperature = heat.share * F64(start.score.frames) / F64(start.route.size)
+  var best = copy start, current = start
   for step in 0..changes {
     route = changed(current.route, stage.plates.size, heat, edit rng) else continue
     next = attempt(stage, route)

@@ -1,13 +1,17 @@
-// The command: reads a stage, and says what's on it.
+// The command: reads a stage, plans the act, and prints its cue sheet.
 import cli
 import io
 import system
+import ./cues
+import ./search
 import ./stage { Stage }
 import ./stage_file
 
 // Finds a repeating route that keeps every plate spinning.
 data Options {
-  stage: cli.FileOrDash,  // the layout of the stage, or - for standard input
+  stage: cli.FileOrDash,      // the layout of the stage, or - for standard input
+  seed: Int = 1,              // another seed may find another route
+  effort: search.Effort = 1,  // search this many times longer
 }
 
 Options is cli.Cli { stage as "STAGE" }
@@ -15,6 +19,7 @@ Options is cli.Cli { stage as "STAGE" }
 type Failure { exit_code: u8, message: Text }
 
 fn bad_input(take message: Text) -> Failure { Failure { exit_code: 2, message } }
+fn lost_output(take message: Text) -> Failure { Failure { exit_code: 3, message } }
 
 fn read_stage(file: cli.FileOrDash) -> Stage {
   bytes = io.reader_or_stdin(file.path()).read_all() catch e { fail bad_input("{e}") }
@@ -24,8 +29,9 @@ fn read_stage(file: cli.FileOrDash) -> Stage {
 
 fn run(options: Options) -> u8 {
   stage = read_stage(options.stage)
-  Console.print(stage.plates.size.with_noun("plate", "plates"))
-  0
+  act = search.plan(stage, search.Settings { seed: options.seed, effort: options.effort })
+  io.write_stdout(cues.sheet(act)) catch e { fail lost_output("{e}") }
+  if act.verdict is :endless(_) { 0 } else { 1 }
 }
 
 fn main() -> u8 {

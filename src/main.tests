@@ -15,10 +15,44 @@ fn refusal(message: Str) -> CommandResult {
   CommandResult { exit_code: 2, stderr: "plates: {message}\n" }
 }
 
-test "reads a stage from a file or from standard input" with scenarios {
+const duo_sheet = """
+  Found an endless round of 2 stops.
+  The longest gap for a bow is 1.00 s, at 0.40 s, after Saucer.
+  One lap: 50 running + 35 spinning + 25 bowing = 110 frames (4.40 s)
+
+  seconds  frame  plate    spin  bow  run
+     0.00      0  Saucer     10   25   25
+     2.40     60  Platter    25        25
+
+  plate    visits    lasts  longest wait  margin
+  Saucer        1   4.00 s        4.00 s  0.00 s
+  Platter       1  10.00 s        3.40 s  6.60 s
+
+  """
+
+test "prints the cue sheet for a file or for standard input" with scenarios {
   with_tool(() => {
-    expect run_command("duo") == CommandResult { stdout: "2 plates\n" }
-    expect run_command("-", input: duo) == run_command("duo")
+    expect run_command("duo") == CommandResult { stdout: duo_sheet }
+    expect run_command("-", input: duo) == CommandResult { stdout: duo_sheet }
+  })
+}
+
+test "says when there's no time to bow" with scenarios {
+  with_tool(() => {
+    result = run_command("-", input: duo.replace("lasts 4", "lasts 3"))
+    expect result.exit_code == 0 and result.stdout.lines()[1] == "There's no gap for a bow."
+  })
+}
+
+test "with no route, says so and names the plate that falls" with scenarios {
+  with_tool(() => {
+    result = run_command("-", input: duo.replace("lasts 4", "lasts 2.999"))
+    expect result.exit_code == 1
+    expect result.stdout.lines()[..2] == [
+      "No route found: every order of visits drops a plate.",
+      "In the best attempt, Saucer falls at 3.36 s, 0.04 s before she gets to it.",
+    ]
+    expect result.stdout.contains("3.00 s  0.04 s late")
   })
 }
 

@@ -1,0 +1,94 @@
+// The cue sheet: what she does and when, and how close each plate comes to falling.
+import unicode
+import ./frames { seconds }
+import ./round { Bow }
+import ./search { Act }
+import ./show { Fall, Show }
+import ./waits
+
+// Says how the frames of a lap add up.
+pub fn sum_line(show: Show) -> Text {
+  totals = show.round.totals()
+  parts = "{totals.running} running + {totals.spinning} spinning + {totals.bowing} bowing"
+  "{parts} = {show.round.frames.with_noun("frame", "frames")} ({seconds(show.round.frames)} s)"
+}
+
+pub fn gap_line(show: Show, gap: Bow) -> Text {
+  if gap.frames == 0 { return "There's no gap for a bow." }
+
+  stop = show.round.stops[gap.after]
+  name = show.stage.plates[stop.plate].name
+  "The longest gap for a bow is {seconds(gap.frames)} s, at {seconds(stop.lets_go())} s, after {name}."
+}
+
+// Returns the frame at which she would next have taken hold of the fallen plate.
+fn too_late_at(show: Show, fall: Fall) -> Int {
+  for lap in 0..3 {
+    for stop in show.round.stops {
+      frame = lap * show.round.frames + stop.start
+      if stop.plate == fall.plate and frame > fall.frame { return frame }
+    }
+  }
+
+  panic("each lap visits each plate")
+}
+
+pub fn fall_line(show: Show, fall: Fall) -> Text {
+  name = show.stage.plates[fall.plate].name
+  late = too_late_at(show, fall) - fall.frame
+  "In the best attempt, {name} falls at {seconds(fall.frame)} s, {seconds(late)} s before she gets to it."
+}
+
+fn stop_table(show: Show) -> Text {
+  var rows: List<List<Text>> = [["seconds", "frame", "plate", "spin", "bow", "run"]]
+  for stop in show.round.stops {
+    name = show.stage.plates[stop.plate].name
+    bow = if stop.bow == 0 { "" } else { "{stop.bow}" }
+    rows.push([seconds(stop.start), "{stop.start}", name, "{stop.spin}", bow, "{stop.run}"])
+  }
+
+  unicode.format_table(rows, [:right, :right, :left, :right, :right, :right])
+}
+
+fn plate_table(show: Show) -> Text {
+  var visits = List.filled(show.stage.plates.size, 0), longest = copy visits
+  for i, wait in waits.of(show.stage, show.round) {
+    plate = show.round.stops[i].plate
+    visits[plate] += 1
+    longest[plate] = max(longest[plate], wait.frames)
+  }
+
+  var rows: List<List<Text>> = [["plate", "visits", "lasts", "longest wait", "margin"]]
+  for i, plate in show.stage.plates {
+    spare = plate.lasts - longest[i]
+    margin = if spare < 0 { "{seconds(-spare)} s late" } else { "{seconds(spare)} s" }
+    rows.push([
+      plate.name,
+      "{visits[i]}",
+      "{seconds(plate.lasts)} s",
+      "{seconds(longest[i])} s",
+      margin,
+    ])
+  }
+
+  unicode.format_table(rows, [:left, :right, :right, :right, :left])
+}
+
+pub fn sheet(act: Act) -> Text {
+  var lines = List<Text>()
+  match act.verdict {
+    :endless(gap) => {
+      lines.push(
+        "Found an endless round of {act.show.round.stops.size.with_noun("stop", "stops")}."
+      )
+      lines.push(gap_line(act.show, gap))
+    }
+    :impossible => lines.push("No route found: every order of visits drops a plate.")
+    :not_found =>
+      lines.push("No route found. There may be one: try a higher --effort or another --seed.")
+  }
+
+  if act.show.fall is some(fall) { lines.push(fall_line(act.show, fall)) }
+  lines.push("One lap: {sum_line(act.show)}")
+  "{lines.join("\n")}\n\n{stop_table(act.show)}\n{plate_table(act.show)}"
+}
