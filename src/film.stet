@@ -1,0 +1,90 @@
+// What happens in each frame of the picture, before anything is drawn. A list of what's seen has an
+// entry for each frame and one more for the end, which in a loop is the same as the first.
+import math { tau }
+import ./frames
+import ./show { Show }
+
+pub type Doing = spinning | bowing | running | aghast
+
+// One frame of her time. It's the one after `elapsed` others, in an action that takes `length`.
+pub data Beat { stop: Size, doing: Doing, elapsed: Int, length: Int } where 0 <= elapsed < length
+
+// How long the picture dwells on a fallen plate before it starts again.
+pub const aftermath = 3 * frames.per_second
+
+fn lap(show: Show) -> List<Beat> {
+  var beats = List<Beat>()
+  for index, stop in show.round.stops {
+    actions = [(Doing.spinning, stop.spin), (Doing.bowing, stop.bow), (Doing.running, stop.run)]
+    for (doing, length) in actions {
+      for elapsed in 0..length { beats.push(Beat { stop: index, doing, elapsed, length }) }
+    }
+  }
+
+  beats
+}
+
+// A loop is one lap. A failed attempt runs until its plate falls, and then dwells on that.
+pub type Film { pub readonly show: Show, pub readonly beats: List<Beat> }
+
+pub fn Film.new(take show: Show) -> Film {
+  one_lap = lap(show)
+  fall = show.fall else return Film { show, beats: one_lap }
+
+  var beats = List.filled_by(Size(fall.frame), frame => one_lap[frame % one_lap.size])
+  stop = one_lap[fall.frame % one_lap.size].stop
+  for elapsed in 0..aftermath {
+    beats.push(Beat { stop, doing: :aghast, elapsed, length: aftermath })
+  }
+
+  Film { show, beats }
+}
+
+pub fn Film.length(self) -> Size { @beats.size }
+
+// Returns how much of its time a plate has used: 0 when it's just been spun, and 1 as it falls.
+pub fn Film.fades(self, plate: Size) -> List<F64> {
+  lasts = @show.stage.plates[plate].lasts
+
+  // A loop has no beginning, so a first pass finds how faded the plate is at the seam.
+  passes = if @show.fall is none { 2 } else { 1 }
+  var fade = 0.0, waited = 0, fades = List<F64>()
+  for _ in 0..passes {
+    fades = [fade]
+    for beat in @beats {
+      if beat.doing is :spinning and @show.round.stops[beat.stop].plate == plate {
+        left = beat.length - beat.elapsed
+        fade *= F64(left - 1) / F64(left)
+        waited = 0
+      } else if beat.doing is not :aghast {
+        waited += 1
+        fade = F64(waited) / F64(lasts)
+      }
+
+      fades.push(fade)
+    }
+  }
+
+  fades
+}
+
+// `swing` is how far the plate tilts, in degrees, and `turn` is how far it has spun, in radians.
+pub data Wobble { swing: F64, turn: F64 }
+
+fn turns_in_a_frame(fade: F64) -> F64 { (3.2 - 2.0 * fade) / F64(frames.per_second) }
+
+// A plate slows as it fades, and swings wider. Its rate is stretched a little, so that it makes a
+// whole number of turns and meets itself at the seam.
+pub fn wobbles(fades: [F64]) -> List<Wobble> {
+  require fades.size >= 2
+
+  var turns: List<F64> = [0.0]
+  for fade in fades[1..] { turns.push(turns[turns.size - 1] + turns_in_a_frame(fade)) }
+
+  total = turns[turns.size - 1]
+  whole = max(total.round(), 1.0)
+  List.filled_by(fades.size, frame => Wobble {
+    swing: 0.8 + 31.0 * fades[frame].pow(2.5),
+    turn: turns[frame] / total * whole * tau,
+  })
+}
