@@ -1,20 +1,22 @@
-// The command: reads a stage, plans the act, and prints its cue sheet.
+// The command: reads a stage, plans the act, and writes its picture and its cue sheet.
 import cli
 import io
 import system
 import ./cues
+import ./picture
 import ./search
 import ./stage { Stage }
 import ./stage_file
 
-// Finds a repeating route that keeps every plate spinning.
+// Finds a repeating route that keeps every plate spinning, and animates it as an SVG.
 data Options {
   stage: cli.FileOrDash,      // the layout of the stage, or - for standard input
+  out: cli.File?,             // save the picture here, and print the cue sheet in its place
   seed: Int = 1,              // another seed may find another route
   effort: search.Effort = 1,  // search this many times longer
 }
 
-Options is cli.Cli { stage as "STAGE" }
+Options is cli.Cli { stage as "STAGE", out as "-o --out" }
 
 type Failure { exit_code: u8, message: Text }
 
@@ -27,10 +29,26 @@ fn read_stage(file: cli.FileOrDash) -> Stage {
   stage_file.parse(text) catch mistake { fail bad_input("{file.text()}: {mistake.message()}") }
 }
 
+// The cue sheet goes to standard error if the picture needs standard output.
+fn write(act: search.Act, out: cli.File?) {
+  svg = picture.draw(act)
+  io.save_or_print(out?.path(), add => add(svg))
+  sheet = cues.sheet(act)
+  if out is none { io.print_error(sheet.trim_end()) } else { io.write_stdout(sheet) }
+}
+
+fn overwrites_stage(options: Options) -> Bool {
+  input = options.stage.path() else return false
+  out = options.out else return false
+  io.is_same_file(input, out.path()) catch e { fail lost_output("{e}") }
+}
+
 fn run(options: Options) -> u8 {
   stage = read_stage(options.stage)
+  if overwrites_stage(options) { fail bad_input("--out would overwrite the stage") }
+
   act = search.plan(stage, search.Settings { seed: options.seed, effort: options.effort })
-  io.write_stdout(cues.sheet(act)) catch e { fail lost_output("{e}") }
+  write(act, options.out) catch e { fail lost_output("{e}") }
   if act.verdict is :endless(_) { 0 } else { 1 }
 }
 

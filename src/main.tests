@@ -1,5 +1,5 @@
 // These tests run the real main on a simulated machine.
-import server/scenarios { CommandResult, run_command, write_file }
+import server/scenarios { CommandResult, read_file, run_command, write_file }
 
 const duo = """
   speed 2
@@ -30,23 +30,36 @@ const duo_sheet = """
 
   """
 
-test "prints the cue sheet for a file or for standard input" with scenarios {
+test "saves the picture and prints the cue sheet" with scenarios {
   with_tool(() => {
-    expect run_command("duo") == CommandResult { stdout: duo_sheet }
-    expect run_command("-", input: duo) == CommandResult { stdout: duo_sheet }
+    expect run_command("duo -o duo.svg") == CommandResult { stdout: duo_sheet }
+    svg = read_file("duo.svg") else panic("no picture")
+    expect svg.starts_with("<svg ") and svg.ends_with("</svg>\n")
+    expect svg.contains(`dur="4.40s"`)
+
+    // With no file to save, the same picture is printed.
+    expect run_command("-", input: duo) == CommandResult { stdout: svg, stderr: duo_sheet }
+  })
+}
+
+test "never overwrites the stage, and says when the picture can't be saved" with scenarios {
+  with_tool(() => {
+    expect run_command("duo --out ./duo") == refusal("--out would overwrite the stage")
+    expect read_file("duo") == duo
+    expect run_command("duo -o nowhere/duo.svg").exit_code == 3
   })
 }
 
 test "says when there's no time to bow" with scenarios {
   with_tool(() => {
-    result = run_command("-", input: duo.replace("lasts 4", "lasts 3"))
+    result = run_command("- -o duo.svg", input: duo.replace("lasts 4", "lasts 3"))
     expect result.exit_code == 0 and result.stdout.lines()[1] == "There's no gap for a bow."
   })
 }
 
 test "with no route, says so and names the plate that falls" with scenarios {
   with_tool(() => {
-    result = run_command("-", input: duo.replace("lasts 4", "lasts 2.999"))
+    result = run_command("- -o duo.svg", input: duo.replace("lasts 4", "lasts 2.999"))
     expect result.exit_code == 1
     expect result.stdout.lines()[..2] == [
       "No route found: every order of visits drops a plate.",

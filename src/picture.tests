@@ -1,0 +1,49 @@
+import html
+import ./samples { Sample, row }
+import ./stage { Stage }
+
+fn planned(stage: Stage) -> Act { search.plan(stage, search.Settings { changes: 10 }) }
+
+fn animations(svg: Str) -> List<html.Tag> {
+  html.tokens(svg).filter_map(token => {
+    if token is :start(tag) and tag.name.starts_with("animate") { tag } else { none }
+  })
+}
+
+fn attribute(tag: html.Tag, name: Str) -> Str { tag.get(name) else panic("no {name}") }
+
+fn is_same_pose(tag: html.Tag, first: Str, last: Str) -> Bool {
+  if tag.get("type") != "rotate" { return first == last }
+  (from, to) = (first.to_float() else panic("an angle"), last.to_float() else panic("an angle"))
+  (to - from) % 360.0 == 0.0
+}
+
+// Checks that each animation takes exactly this many frames, at 25 a second.
+fn expect_length(svg: Str, length: Int) {
+  expect not svg.contains("NaN") and not svg.contains("Infinity")
+  expect animations(svg).size > 0
+  for tag in animations(svg) {
+    expect attribute(tag, "dur") == "{(F64(length) / 25.0).to_fixed(2)}s"
+    expect attribute(tag, "repeatcount") == "indefinite"
+    if tag.get("keytimes") is none { expect attribute(tag, "values").count(";") == length }
+  }
+}
+
+test "a loop runs for its exact frame count, and ends as it began" (sample: Sample) {
+  act = planned(sample.stage())
+  if act.show.fall is not none { return }
+
+  svg = draw(act)
+  expect_length(svg, act.show.round.frames)
+  for tag in animations(svg) {
+    values = attribute(tag, "values").split(';').list()
+    if tag.get("keytimes") is none { expect is_same_pose(tag, values[0], values[values.size - 1]) }
+  }
+}
+
+test "a name is only ever text" {
+  var stage = row([(0, 9, 1)])
+  stage.plates[0].name = "<script>&"
+  svg = draw(planned(stage))
+  expect svg.contains(">&lt;script&gt;&amp;<") and not svg.contains("<script")
+}

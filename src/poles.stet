@@ -1,0 +1,74 @@
+// Draws a pole and its wobbling plate.
+import markup
+import ./film { Film, Wobble, wobbles }
+import ./smil { Point, number }
+import ./view { Place }
+
+const colors: List<Text> = [
+  "#ffd166", "#2ec4b6", "#f78fb3", "#6fa8ff", "#ff9248", "#a5e06a", "#c59bff", "#7fe3f5",
+]
+
+pub fn color(plate: Size) -> Text { colors[plate % colors.size] }
+
+// A plate that has used this much of its time is a near disaster.
+pub const alarming = 0.85
+
+// Poles have three heights, so that neighbors' plates are less likely to overlap.
+fn pole_height(plate: Size) -> F64 { 132.0 + 15.0 * F64(plate % 3) }
+
+// A plate from above. Its pattern is uneven, so that the eye can follow it round.
+fn face(plate: Size) -> Html {
+  """
+    <circle r="34" fill="#fffaf0"/>
+    <circle r="28" fill="none" stroke="{color(plate)}" stroke-width="10"/>
+    <circle r="28" fill="none" stroke="#2b1840" stroke-width="6" stroke-dasharray="22 9 7 138"/>
+    <circle r="11" fill="{color(plate)}"/>
+    """
+}
+
+fn wobbling_plate(plate: Size, seen: [Wobble]) -> Html {
+  spinning = smil.turned(seen.map(wobble => wobble.turn.to_degrees()), face(plate))
+
+  // The plate's low side travels round it. So it tips sideways, and a quarter of a turn later it
+  // tips toward the audience and shows more of its face.
+  openings = seen.map(wobble => Point { x: 1.0, y: 0.3 + wobble.swing / 150.0 * wobble.turn.cos() })
+  dish: Html = """
+    <circle cy="11" r="32" fill="#9d93ad"/>{spinning}
+    """
+  smil.turned(seen.map(wobble => wobble.swing * wobble.turn.sin()), smil.scaled(openings, dish))
+}
+
+fn alarm(height: F64) -> Html {
+  """
+    <g transform="translate(0 {number(-height)})">
+    <circle r="58" fill="url(#alarm)"/>
+    <text y="-34" font-size="30" font-weight="bold" fill="#ffe9e3" text-anchor="middle">!</text>
+    </g>
+    """
+}
+
+// Moves a drawing whose origin is the foot of a pole to its place.
+pub fn standing_at(place: Place, content: Html) -> Html {
+  at = "translate({number(place.point.x)} {number(place.point.y)}) scale({number(place.size, 2)})"
+  "<g transform=\"{at}\">{content}</g>\n"
+}
+
+pub fn draw(film: Film, plate: Size, place: Place) -> Html {
+  fades = film.fades(plate)
+  seen = wobbles(fades)
+  height = pole_height(plate)
+  pole: Html = """
+    <path d="M0 0V{number(-height)}" stroke="#f1d9a7" stroke-width="2.6"/>
+    <g transform="translate(0 {number(-height - 3.0)})">{wobbling_plate(plate, seen)}</g>
+    """
+  swaying = smil.turned(seen.map(wobble => -wobble.swing / 11.0 * wobble.turn.sin()), pole)
+  danger = fades.map(fade => max(fade - alarming, 0.0) / (1.0 - alarming))
+
+  standing_at(place, """
+    {smil.faded(danger.map(share => share.sqrt()), alarm(height))}
+    <ellipse cy="2" rx="22" ry="6" fill="#000" opacity="0.25"/>
+    {swaying}
+    <path d="M-13 1Q0 7 13 1L3 -13H-3Z" fill="{color(plate)}"/>
+    <text y="23" font-size="13" fill="#fff3dc" text-anchor="middle">{film.show.stage.plates[plate].name}</text>
+    """)
+}

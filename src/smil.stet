@@ -1,0 +1,81 @@
+// Animates a piece of SVG from a value for each frame, and one more for the end. Each animation's
+// duration comes from that count, so all of a film's stay in step. A viewer that can't animate
+// shows the first frame.
+import markup
+import ./frames
+
+pub data Point { x: F64, y: F64 }
+
+// Writes a number briefly, since a picture holds a great many.
+pub fn number(value: F64, places: u8 = 1) -> Text {
+  require 1 <= places <= 9
+
+  text = value.to_fixed(places)
+  var end = text.size
+  while text[end - 1] == '0' { end -= 1 }
+  brief = text[..end].trim_suffix(".")
+  if brief == "-0" { "0" } else { brief }
+}
+
+// Html won't put data in an animation's values, which could animate a link. These are only ever
+// numbers and this module's own words.
+fn animation(tag: Str, values: [Text], length: Int) -> Html {
+  timing = "dur=\"{frames.seconds(length)}s\" repeatCount=\"indefinite\""
+  markup.any_html("<{tag} {timing} values=\"{values.join(";")}\"/>")
+}
+
+fn transformed(kind: Str, values: [Text], content: Html) -> Html {
+  tag = "animateTransform attributeName=\"transform\" type=\"{kind}\""
+  first = "{kind}({values[0]})"
+  "<g transform=\"{first}\">{animation(tag, values, values.size - 1)}{content}</g>\n"
+}
+
+pub fn moved(points: [Point], content: Html) -> Html {
+  transformed("translate", points.map(point => "{number(point.x)} {number(point.y)}"), content)
+}
+
+pub fn scaled(scales: [Point], content: Html) -> Html {
+  transformed("scale", scales.map(scale => "{number(scale.x, 2)} {number(scale.y, 2)}"), content)
+}
+
+// Turns it clockwise about its origin.
+pub fn turned(degrees: [F64], content: Html) -> Html {
+  transformed("rotate", degrees.map(angle => number(angle)), content)
+}
+
+pub fn faded(opacities: [F64], content: Html) -> Html {
+  values = opacities.map(opacity => number(opacity, 2))
+  change = animation("animate attributeName=\"opacity\"", values, values.size - 1)
+  "<g opacity=\"{values[0]}\">{change}{content}</g>\n"
+}
+
+// Shows it only during some frames. This takes one value for each frame, with none for the end.
+pub fn shown(is_shown: [Bool], content: Html) -> Html {
+  if not is_shown.has(true) { return "" }
+
+  var times = List<Text>(), values = List<Text>()
+  for frame, is_on in is_shown {
+    if frame > 0 and is_on == is_shown[frame - 1] { continue }
+    times.push(number(F64(frame) / F64(is_shown.size), 9))
+    values.push(if is_on { "inline" } else { "none" })
+  }
+
+  tag = "animate attributeName=\"display\" calcMode=\"discrete\" keyTimes=\"{times.join(";")}\""
+  first: Literal = if is_shown[0] { "inline" } else { "none" }
+  "<g display=\"{first}\">{animation(tag, values, is_shown.size)}{content}</g>\n"
+}
+
+expect [0.0, -0.04, 10.0, 100.26, -3.5].map(value => number(value))
+  == ["0", "0", "10", "100.3", "-3.5"]
+
+test "three values make two frames" {
+  svg = turned([1.0, 2.5, 1.0], "<path/>").xml()
+  expect svg.starts_with(`<g transform="rotate(1)">`)
+  expect svg.contains(`dur="0.08s" repeatCount="indefinite" values="1;2.5;1"`)
+}
+
+test "only the changes of what's shown are written" {
+  svg = shown([false, true, true, false], "<path/>").xml()
+  expect svg.contains(`keyTimes="0;0.25;0.75" dur="0.16s"`)
+  expect svg.contains(`values="none;inline;none"`)
+}
