@@ -2,22 +2,41 @@
 import markup
 import ./cues
 import ./film { Film }
+import ./performer
 import ./poles
 import ./search { Act }
+import ./smil
 import ./view { View }
 
 const scenery: Html = embed "scenery.html"
 
-// Draws the poles from the back of the stage to the front.
+// Draws the poles from the back of the stage to the front. SVG can't change the order in which it
+// paints, so there's a copy of the performer after each pole, which shows while she's at that
+// depth.
 fn cast(film: Film, view: View) -> List<Html> {
-  plates = film.show.stage.plates
-  var order = List.filled_by(plates.size, index => Size(index))
-  order.sort_by_int(index => -plates[index].spot.y)
-  order.map(index => poles.draw(film, index, view.place(plates[index].spot)))
+  places = film.show.stage.plates.map(plate => view.place(plate.spot))
+  var order = List.filled_by(places.size, plate => Size(plate))
+  order.sort_by(plate => places[plate].point.y)
+
+  stances = performer.stances(film, view)
+  poles_behind = stances[..film.length()].map(now => {
+    order.partition_point(plate => places[plate].point.y <= now.place.point.y)
+  })
+
+  var layers: List<Html> = ["<defs><g id=\"performer\">{performer.draw(stances)}</g></defs>"]
+  for depth, plate in order {
+    layers.push(poles.draw(film, plate, places[plate]))
+    is_here = poles_behind.map(count => count == depth + 1)
+    layers.push(smil.shown(is_here, "<use href=\"#performer\"/>"))
+  }
+
+  layers
 }
 
 pub fn draw(act: Act) -> Text {
   film = Film(act.show)
+  seen = View(act.show.stage)
+  bow: Html = if act.verdict is :endless(gap) { performer.bow_mark(film, seen, gap) } else { "" }
   title = if act.show.fall is none { "The Endless Round" } else { "No route found" }
   subtitle = if act.show.fall is some(fall) {
     cues.fall_line(act.show, fall)
@@ -31,7 +50,9 @@ pub fn draw(act: Act) -> Text {
     {scenery}
     <text x="480" y="36" font-size="27" font-weight="bold" fill="#ffe29a" text-anchor="middle">{title}</text>
     <text x="480" y="59" font-size="15" fill="#ffe9e3" text-anchor="middle">{subtitle}</text>
-    {cast(film, View(act.show.stage))}
+    {performer.route(film, seen)}
+    {bow}
+    {cast(film, seen)}
     </svg>
 
     """

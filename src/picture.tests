@@ -47,3 +47,26 @@ test "a name is only ever text" {
   svg = draw(planned(stage))
   expect svg.contains(">&lt;script&gt;&amp;<") and not svg.contains("<script")
 }
+
+test "just one copy of the performer shows in each frame" (sample: Sample) {
+  act = planned(sample.stage())
+  length = Film(act.show).length()
+  var copies = List.filled(length, 0)
+  for layer in cast(Film(act.show), View(act.show.stage)) {
+    if not layer.text().contains("<use") { continue }
+    tag = animations(layer.text())[0]
+    times = attribute(tag, "keytimes").split(';').map(time => time.to_float() else panic("a time"))
+    values = attribute(tag, "values").split(';').list()
+    for frame in 0..length {
+      latest = times.count(time => time * F64(length) < F64(frame) + 0.5) - 1
+      if values[latest] == "inline" { copies[frame] += 1 }
+    }
+  }
+
+  expect copies.all(count => count == 1)
+}
+
+test "the bow is marked, unless there's no gap" {
+  expect draw(planned(row([(0, 10, 1), (2, 30, 1)]))).contains(">bow 0.20 s<")
+  expect not draw(planned(row([(0, 5, 1), (2, 30, 1)]))).contains(">bow ")
+}

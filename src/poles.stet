@@ -47,12 +47,6 @@ fn alarm(height: F64) -> Html {
     """
 }
 
-// Moves a drawing whose origin is the foot of a pole to its place.
-pub fn standing_at(place: Place, content: Html) -> Html {
-  at = "translate({number(place.point.x)} {number(place.point.y)}) scale({number(place.size, 2)})"
-  "<g transform=\"{at}\">{content}</g>\n"
-}
-
 pub fn draw(film: Film, plate: Size, place: Place) -> Html {
   fades = film.fades(plate)
   seen = wobbles(fades)
@@ -64,7 +58,7 @@ pub fn draw(film: Film, plate: Size, place: Place) -> Html {
   swaying = smil.turned(seen.map(wobble => -wobble.swing / 11.0 * wobble.turn.sin()), pole)
   danger = fades.map(fade => max(fade - alarming, 0.0) / (1.0 - alarming))
 
-  standing_at(place, """
+  place.draw("""
     {smil.faded(danger.map(share => share.sqrt()), alarm(height))}
     <ellipse cy="2" rx="22" ry="6" fill="#000" opacity="0.25"/>
     {swaying}

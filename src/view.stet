@@ -1,6 +1,7 @@
 // Where things on the stage appear in the picture. The layout is stretched to fill the floor, which
 // narrows toward the back.
-import ./smil { Point }
+import markup
+import ./smil { Point, number }
 import ./stage { Spot, Stage }
 
 pub const width = 960
@@ -33,6 +34,12 @@ pub fn View.new(stage: Stage) -> View {
 
 // A place on the floor, and the scale at which to draw what stands there.
 pub data Place { point: Point, size: F64 }
+
+// Moves a drawing whose origin is on the floor to this place.
+pub fn Place.draw(self, content: Html) -> Html {
+  at = "translate({number(@point.x)} {number(@point.y)}) scale({number(@size, 2)})"
+  "<g transform=\"{at}\">{content}</g>\n"
+}
 
 pub fn View.place(self, spot: Spot) -> Place {
   back = (F64(spot.y) - @center.y) * @pixels.y

@@ -1,0 +1,93 @@
+// How the performer holds herself in each frame. She faces right, and angles are clockwise degrees,
+// so a positive one leans her body forward and swings a limb back.
+import arrays
+import math { pi, tau }
+import ./film { Beat }
+
+// The first of each pair is the limb that's nearer the audience.
+pub data Pose {
+  hop: F64 = 0.0,
+  lean: F64 = 0.0,
+  shoulders: [F64; 2] = [0.0, 0.0],
+  elbows: [F64; 2] = [0.0, 0.0],
+  hips: [F64; 2] = [0.0, 0.0],
+  knees: [F64; 2] = [0.0, 0.0],
+}
+
+// Returns the pose that's this share of the way from standing straight.
+fn Pose.eased(self, share: F64) -> Pose {
+  Pose {
+    hop: @hop * share,
+    lean: @lean * share,
+    shoulders: arrays.map(@shoulders, angle => angle * share),
+    elbows: arrays.map(@elbows, angle => angle * share),
+    hips: arrays.map(@hips, angle => angle * share),
+    knees: arrays.map(@knees, angle => angle * share),
+  }
+}
+
+fn running(beat: Beat) -> Pose {
+  stride = F64(beat.elapsed) / 11.0 * tau
+  (swing, lift) = (stride.sin(), stride.cos())
+  Pose {
+    hop: 5.0 * swing.abs(),
+    lean: 16.0,
+    shoulders: [60.0 * swing, -60.0 * swing],
+    elbows: [-80.0, -80.0],
+    hips: [-12.0 - 46.0 * swing, -12.0 + 46.0 * swing],
+    knees: [50.0 + 42.0 * lift, 50.0 - 42.0 * lift],
+  }
+}
+
+// One hand whips the pole, and the other is flung out for balance.
+fn spinning(beat: Beat) -> Pose {
+  whip = (F64(beat.elapsed) / 4.0 * tau).sin()
+  Pose {
+    lean: -4.0,
+    shoulders: [-92.0 + 12.0 * whip, 105.0],
+    elbows: [-32.0 - 14.0 * whip, 30.0],
+    hips: [-16.0, 14.0],
+    knees: [14.0, 4.0],
+  }
+}
+
+// She fills a long gap with several bows, and throws up her arms between them.
+fn bowing(beat: Beat) -> Pose {
+  bows = max(beat.length / 55, 1)
+  depth = min(1.3 * (F64(beat.elapsed * bows) / F64(beat.length) * pi).sin().powi(2), 1.0)
+  Pose {
+    lean: -6.0 + 78.0 * depth,
+    shoulders: [-140.0 + 95.0 * depth, 140.0 - 45.0 * depth],
+    elbows: [-15.0 - 60.0 * depth, 15.0],
+    hips: [-16.0 * depth, 16.0 * depth],
+    knees: [16.0 * depth, 18.0 * depth],
+  }
+}
+
+const aghast = Pose {
+  lean: -12.0,
+  shoulders: [-115.0, 125.0],
+  elbows: [-115.0, 110.0],
+  hips: [-18.0, 8.0],
+  knees: [24.0, 14.0],
+}
+
+// Each action starts and ends upright, so that any can follow any other, even across the seam.
+pub fn during(beat: Beat) -> Pose {
+  ease_in = min(F64(beat.elapsed) / 2.0, 1.0)
+  ease = min(ease_in, F64(beat.length - beat.elapsed) / 2.0)
+  match beat.doing {
+    :running => running(beat).eased(ease)
+    :spinning => spinning(beat).eased(ease)
+    :bowing => bowing(beat).eased(ease)
+    :aghast => aghast.eased(ease_in)
+  }
+}
+
+test "each action starts upright" {
+  expect during(Beat { stop: 0, doing: each(film.Doing.all), elapsed: 0, length: 30 }) == Pose {}
+}
+
+test "she's bent low in the middle of a bow" {
+  expect during(Beat { stop: 0, doing: :bowing, elapsed: 15, length: 30 }).lean > 60.0
+}
