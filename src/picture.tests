@@ -1,6 +1,6 @@
 import html
 import ./samples { Sample, row }
-import ./stage { Stage }
+import ./stage { Spot, Stage }
 
 fn planned(stage: Stage) -> Act { search.plan(stage, search.Settings { changes: 10 }) }
 
@@ -69,4 +69,16 @@ test "just one copy of the performer shows in each frame" (sample: Sample) {
 test "the bow is marked, unless there's no gap" {
   expect draw(planned(row([(0, 10, 1), (2, 30, 1)]))).contains(">bow 0.20 s<")
   expect not draw(planned(row([(0, 5, 1), (2, 30, 1)]))).contains(">bow ")
+}
+
+test "a failed attempt says so, and breaks one plate after it falls" (sample: Sample) {
+  act = planned(sample.stage())
+  svg = draw(act)
+  expect svg.count("CRASH!") == if act.show.fall is none { 0 } else { 1 }
+  fall = act.show.fall else return
+
+  expect_length(svg, fall.frame + 75)
+  expect svg.contains(">No route found<") and svg.contains("P{fall.plate} falls at")
+  pole = poles.draw(Film(act.show), fall.plate, View(act.show.stage).place(Spot { x: 0, y: 0 }))
+  expect pole.text().contains("CRASH!")
 }

@@ -1,5 +1,6 @@
 // Draws a pole and its wobbling plate.
 import markup
+import ./crash
 import ./film { Film, Wobble, wobbles }
 import ./smil { Point, number }
 import ./view { Place }
@@ -51,13 +52,25 @@ pub fn draw(film: Film, plate: Size, place: Place) -> Html {
   fades = film.fades(plate)
   seen = wobbles(fades)
   height = pole_height(plate)
-  pole: Html = """
-    <path d="M0 0V{number(-height)}" stroke="#f1d9a7" stroke-width="2.6"/>
+  var sways = seen.map(wobble => -wobble.swing / 11.0 * wobble.turn.sin())
+  var danger = fades.map(fade => max(fade - alarming, 0.0) / (1.0 - alarming))
+  var top: Html = """
     <g transform="translate(0 {number(-height - 3.0)})">{wobbling_plate(plate, seen)}</g>
     """
-  swaying = smil.turned(seen.map(wobble => -wobble.swing / 11.0 * wobble.turn.sin()), pole)
-  danger = fades.map(fade => max(fade - alarming, 0.0) / (1.0 - alarming))
 
+  if film.show.fall is some(fall) and fall.plate == plate {
+    top = crash.draw(film, fall, top, height, color(plate))
+
+    // The pole comes to rest once it's bare.
+    for frame in fall.frame + 1..sways.size {
+      sways[frame] = sways[frame - 1] * 0.7
+      danger[frame] = danger[frame - 1] * 0.7
+    }
+  }
+
+  swaying = smil.turned(sways, """
+    <path d="M0 0V{number(-height)}" stroke="#f1d9a7" stroke-width="2.6"/>{top}
+    """)
   place.draw("""
     {smil.faded(danger.map(share => share.sqrt()), alarm(height))}
     <ellipse cy="2" rx="22" ry="6" fill="#000" opacity="0.25"/>
