@@ -1,9 +1,11 @@
 // Puts the whole SVG together.
 import markup
+import ./chart
 import ./cues
 import ./film { Film }
 import ./performer
 import ./poles
+import ./round { Bow }
 import ./search { Act }
 import ./smil
 import ./view { View }
@@ -36,7 +38,9 @@ fn cast(film: Film, view: View) -> List<Html> {
 pub fn draw(act: Act) -> Text {
   film = Film(act.show)
   seen = View(act.show.stage)
-  bow: Html = if act.verdict is :endless(gap) { performer.bow_mark(film, seen, gap) } else { "" }
+  gap: Bow? = if act.verdict is :endless(longest) { longest } else { none }
+  bow: Html = if gap is some(longest) { performer.bow_mark(film, seen, longest) } else { "" }
+  height = view.height + chart.height(act.show.stage.plates.size)
   title = if act.show.fall is none { "The Endless Round" } else { "No route found" }
   subtitle = if act.show.fall is some(fall) {
     cues.fall_line(act.show, fall)
@@ -45,7 +49,7 @@ pub fn draw(act: Act) -> Text {
   }
 
   svg: Html = """
-    <svg xmlns="http://www.w3.org/2000/svg" viewBox="0 0 {view.width} {view.height}" font-family="Georgia, serif">
+    <svg xmlns="http://www.w3.org/2000/svg" viewBox="0 0 {view.width} {height}" font-family="Georgia, serif">
     <title>{title}</title>
     {scenery}
     <text x="480" y="36" font-size="27" font-weight="bold" fill="#ffe29a" text-anchor="middle">{title}</text>
@@ -53,6 +57,7 @@ pub fn draw(act: Act) -> Text {
     {performer.route(film, seen)}
     {bow}
     {cast(film, seen)}
+    <g transform="translate(0 {view.height})">{chart.draw(film, gap)}</g>
     </svg>
 
     """

@@ -35,7 +35,9 @@ test "a loop runs for its exact frame count, and ends as it began" (sample: Samp
 
   svg = draw(act)
   expect_length(svg, act.show.round.frames)
-  for tag in animations(svg) {
+
+  // The chart's playhead is the one thing that's meant to jump back at the seam.
+  for tag in animations(svg.cut_text(`<g id="playhead">`).0) {
     values = attribute(tag, "values").split(';').list()
     if tag.get("keytimes") is none { expect is_same_pose(tag, values[0], values[values.size - 1]) }
   }
