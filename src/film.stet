@@ -12,27 +12,31 @@ pub data Beat { stop: Size, doing: Doing, elapsed: Int, length: Int } where 0 <=
 // How long the picture dwells on a fallen plate before it starts again.
 pub const aftermath = 3 * frames.per_second
 
-fn lap(show: Show) -> List<Beat> {
+// Returns the first frames of the round, which repeats if need be. It stops partway through an
+// action, since a hopeless run across a huge stage may take weeks.
+fn first_beats(show: Show, count: Int) -> List<Beat> {
   var beats = List<Beat>()
-  for index, stop in show.round.stops {
-    actions = [(Doing.spinning, stop.spin), (Doing.bowing, stop.bow), (Doing.running, stop.run)]
-    for (doing, length) in actions {
-      for elapsed in 0..length { beats.push(Beat { stop: index, doing, elapsed, length }) }
+  loop {
+    for index, stop in show.round.stops {
+      actions = [(Doing.spinning, stop.spin), (Doing.bowing, stop.bow), (Doing.running, stop.run)]
+      for (doing, length) in actions {
+        for elapsed in 0..length {
+          if beats.size == count { return beats }
+          beats.push(Beat { stop: index, doing, elapsed, length })
+        }
+      }
     }
   }
-
-  beats
 }
 
 // A loop is one lap. A failed attempt runs until its plate falls, and then dwells on that.
 pub type Film { pub readonly show: Show, pub readonly beats: List<Beat> }
 
 pub fn Film.new(take show: Show) -> Film {
-  one_lap = lap(show)
-  fall = show.fall else return Film { show, beats: one_lap }
+  var beats = first_beats(show, show.fall?.frame else show.round.frames)
+  if show.fall is none { return Film { show, beats } }
 
-  var beats = List.filled_by(Size(fall.frame), frame => one_lap[frame % one_lap.size])
-  stop = one_lap[fall.frame % one_lap.size].stop
+  stop = beats.last()?.stop else 0
   for elapsed in 0..aftermath {
     beats.push(Beat { stop, doing: :aghast, elapsed, length: aftermath })
   }

@@ -41,3 +41,8 @@ test "a wobble grows in each frame that she leaves it, and meets itself at the s
     }
   }
 }
+
+test "a run that would take weeks is only filmed until a plate falls" {
+  stage = Stage { ..row([(-1000, 25, 1), (1000, 50, 1)]), speed: 1 }
+  expect film_of(stage, [0, 1]).length() == 26 + aftermath
+}
