@@ -2,7 +2,7 @@
 
 ## Open questions about the spec
 - **When does a plate's wait end?** We count from the end of one spin until she takes hold of the pole again, so a plate can't fall while she is spinning it. A wait of exactly as long as the plate lasts is allowed.
-- **Does she take the bow, or is it only marked?** The spec counts bows in the loop's frames, so she takes it, and it fills the longest gap.
+- **Does she take the bow, or is it only marked?** The spec counts bows in the loop's frames, so she takes it, and it fills the longest gap unless `--bow` limits it.
 - **What is the "best" attempt?** We take the route that the search saw with the least total lateness in one lap.
 
 ## Rules that must always hold

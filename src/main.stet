@@ -3,6 +3,7 @@ import cli
 import io
 import system
 import ./cues
+import ./frames
 import ./picture
 import ./search
 import ./stage { Stage }
@@ -12,9 +13,12 @@ import ./stage_file
 data Options {
   stage: cli.FileOrDash,      // the layout of the stage, or - for standard input
   out: cli.File?,             // save the picture here, and print the cue sheet in its place
+  bow: BowTime?,              // bow for at most this long, as in 2.5s, and not for the whole gap
   seed: Int = 1,              // another seed may find another route
   effort: search.Effort = 1,  // search this many times longer
 }
+
+type BowTime = Duration where 0s <= it <= 1h, "must be from 0s to 1h"
 
 Options is cli.Cli { stage as "STAGE", out as "-o --out" }
 
@@ -47,7 +51,13 @@ fn run(options: Options) -> u8 {
   stage = read_stage(options.stage)
   if overwrites_stage(options) { fail bad_input("--out would overwrite the stage") }
 
-  act = search.plan(stage, search.Settings { seed: options.seed, effort: options.effort })
+  bow_limit = options.bow.map(time => frames.within(time.ms()))
+  act = search.plan(stage, search.Settings {
+    seed: options.seed,
+    effort: options.effort,
+    bow_limit,
+  })
+
   write(act, options.out) catch e { fail lost_output("{e}") }
   if act.verdict is :endless(_) { 0 } else { 1 }
 }

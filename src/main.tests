@@ -50,6 +50,18 @@ test "never overwrites the stage, and says when the picture can't be saved" with
   })
 }
 
+test "a shorter bow leaves the gap as it was, and shortens the loop" with scenarios {
+  with_tool(() => {
+    expect run_command("duo -o duo.svg --bow 0.5s").stdout.lines()[1..3] == [
+      "The longest gap for a bow is 1.00 s, at 0.40 s, after Saucer.",
+      "One lap: 50 running + 35 spinning + 12 bowing = 97 frames (3.88 s)",
+    ]
+    expect run_command("duo -o duo.svg --bow 1h") == CommandResult { stdout: duo_sheet }
+    expect run_command("duo -o duo.svg --bow 0s").stdout.contains("+ 0 bowing = 85 frames")
+    expect run_command("duo --bow=-1s").exit_code == 2
+  })
+}
+
 test "says when there's no time to bow" with scenarios {
   with_tool(() => {
     result = run_command("- -o duo.svg", input: duo.replace("lasts 4", "lasts 3"))

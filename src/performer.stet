@@ -119,7 +119,7 @@ pub fn bow_mark(film: Film, view: View, gap: Bow) -> Html {
     """
   place.draw("""
     <path transform="scale(1.25 0.45)" d="M0 -26L7 -9L25 -8L11 4L15 21L0 12L-15 21L-11 4L-25 -8L-7 -9Z" fill="#ffd23f"/>
-    <text x="-34" y="4" font-size="12" font-style="italic" fill="#ffd23f" text-anchor="end">bow {frames.seconds(gap.frames)} s</text>
+    <text x="-34" y="4" font-size="12" font-style="italic" fill="#ffd23f" text-anchor="end">{frames.seconds(gap.frames)} s to bow</text>
     {smil.shown(film.beats.map(beat => beat.doing is :bowing), cheer)}
     """)
 }

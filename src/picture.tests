@@ -69,8 +69,8 @@ test "just one copy of the performer shows in each frame" (sample: Sample) {
 }
 
 test "the bow is marked, unless there's no gap" {
-  expect draw(planned(row([(0, 10, 1), (2, 30, 1)]))).contains(">bow 0.20 s<")
-  expect not draw(planned(row([(0, 5, 1), (2, 30, 1)]))).contains(">bow ")
+  expect draw(planned(row([(0, 10, 1), (2, 30, 1)]))).contains(">0.20 s to bow<")
+  expect not draw(planned(row([(0, 5, 1), (2, 30, 1)]))).contains(" to bow<")
 }
 
 test "a failed attempt says so, and breaks one plate after it falls" (sample: Sample) {

@@ -2,6 +2,7 @@
 import random
 import ./anneal { Attempt, Route }
 import ./explore
+import ./frames { Frames }
 import ./round { Bow, schedule }
 import ./show { Show }
 import ./stage { Stage }
@@ -12,12 +13,13 @@ pub type Effort = Int where 1 <= it <= 1000
 pub data Settings {
   seed: Int = 1,
   effort: Effort = 1,
+  bow_limit: Frames? = none,
   changes: Size = 40_000,     // for each run of annealing. Tests pass fewer
   budget: Size = 40_000_000,  // for trying every order
 }
 
 pub type Verdict =
-  | endless(gap: Bow)  // the loop's longest gap, which its bow fills
+  | endless(gap: Bow)  // the route's longest gap, which is where she bows
   | impossible         // every order of visits was ruled out
   | not_found
 
@@ -81,7 +83,13 @@ pub fn plan(stage: Stage, settings: Settings = Settings {}) -> Act {
   }
 
   gap = waits.longest_gap(waits.of(stage, schedule(stage, best.route)))
-  endless = show.judge(stage, schedule(stage, best.route, gap))
+  bow = if settings.bow_limit is some(limit) {
+    Bow { ..gap, frames: min(gap.frames, limit) }
+  } else {
+    gap
+  }
+
+  endless = show.judge(stage, schedule(stage, best.route, bow))
   if endless.fall is not none { panic("the search misjudged its own route") }
   Act { show: endless, verdict: :endless(gap) }
 }
