@@ -1,6 +1,5 @@
 // How the performer holds herself in each frame. She faces right, and angles are clockwise degrees,
 // so a positive one leans her body forward and swings a limb back.
-import arrays
 import math { pi, tau }
 import ./film { Beat }
 
@@ -14,15 +13,17 @@ pub data Pose {
   knees: [F64; 2] = [0.0, 0.0],
 }
 
+fn scaled(pair: [F64; 2], share: F64) -> [F64; 2] { [pair[0] * share, pair[1] * share] }
+
 // Returns the pose that's this share of the way from standing straight.
 fn Pose.eased(self, share: F64) -> Pose {
   Pose {
     hop: @hop * share,
     lean: @lean * share,
-    shoulders: arrays.map(@shoulders, angle => angle * share),
-    elbows: arrays.map(@elbows, angle => angle * share),
-    hips: arrays.map(@hips, angle => angle * share),
-    knees: arrays.map(@knees, angle => angle * share),
+    shoulders: scaled(@shoulders, share),
+    elbows: scaled(@elbows, share),
+    hips: scaled(@hips, share),
+    knees: scaled(@knees, share),
   }
 }
 
