@@ -12,3 +12,16 @@
 4. The bow is marked at the longest gap in the route.
 5. If no route is found I'm told so, and the plate that's shown falling really is the first to fall.
 6. The picture has no jump at the seam, and a plate's wobble only grows until I spin it again.
+
+## Other rules
+- Times are rounded against her: how long a plate lasts goes down to a whole frame, and each spin and each run goes up. "Every order of visits drops a plate" is about those rounded times.
+- She runs in straight lines at a steady speed, and poles don't get in her way. Two poles may share a spot.
+- She bows at one stop in each lap, just after a spin. Of two equally long gaps, the earlier is marked.
+- Among routes that work, the search prefers a longer gap, but an extra stop has to add more than 0.32 s to it. `--bow` doesn't change the route.
+- She never spins the same plate twice running, unless it's the only one.
+- A failed attempt starts with every plate freshly spun, and has no bow. Its picture stops at the first fall, dwells for 3 s and starts again. If plates fall together, the first in the file is shown.
+- A near disaster is a plate that has used at least 85% of its time.
+- The chart's playhead is the one part of a loop that jumps back at the seam.
+- The same stage and options always give the same output.
+- Numbers have up to three decimals. Times are up to an hour, positions within 1,000 m and the speed up to 1,000 m/s. Names must differ by more than their case.
+- `--out` may not be the stage file.
