@@ -78,8 +78,8 @@ pub data Wobble { swing: F64, turn: F64 }
 fn turns_in_a_frame(fade: F64) -> F64 { (3.2 - 2.0 * fade) / F64(frames.per_second) }
 
 // A plate slows as it fades, and swings wider. Its rate is stretched a little, so that it makes a
-// whole number of turns and meets itself at the seam.
-pub fn wobbles(fades: [F64]) -> List<Wobble> {
+// whole number of turns and meets itself at the seam. `first_turn` is its angle there.
+pub fn wobbles(fades: [F64], first_turn: F64 = 0.0) -> List<Wobble> {
   require fades.size >= 2
 
   var turns: List<F64> = [0.0]
@@ -89,6 +89,6 @@ pub fn wobbles(fades: [F64]) -> List<Wobble> {
   whole = max(total.round(), 1.0)
   List.filled_by(fades.size, frame => Wobble {
     swing: 0.8 + 31.0 * fades[frame].pow(2.5),
-    turn: turns[frame] / total * whole * tau,
+    turn: first_turn + turns[frame] / total * whole * tau,
   })
 }

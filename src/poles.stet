@@ -50,7 +50,9 @@ fn alarm(height: F64) -> Html {
 
 pub fn draw(film: Film, plate: Size, place: Place) -> Html {
   fades = film.fades(plate)
-  seen = wobbles(fades)
+
+  // Each plate has its own angle at the seam, or they'd give it away by lining up there.
+  seen = wobbles(fades, F64(plate * 137 % 360).to_radians())
   height = pole_height(plate)
   var sways = seen.map(wobble => -wobble.swing / 11.0 * wobble.turn.sin())
   var danger = fades.map(fade => max(fade - alarming, 0.0) / (1.0 - alarming))
