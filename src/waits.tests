@@ -32,3 +32,8 @@ test "she's late just when a plate falls, and no pause is longer than the gap" (
     expect model.first_fall(stage, model.hands(stage, route, after, gap.frames + 1)) is not none
   }
 }
+
+test "of two equally long gaps, the earlier is chosen" {
+  stage = row([(-3, 30, 1), (0, 12, 1), (1, 30, 1), (-1, 30, 1)])
+  expect longest_gap(of(stage, schedule(stage, [0, 1, 2, 1, 3, 1]))) == Bow { after: 1, frames: 9 }
+}
