@@ -34,6 +34,19 @@ pub fn first_fall(stage: Stage, held: [Size?]) -> (Size, Int)? {
   none
 }
 
+// Returns the first stop that allows the longest bow, and that bow's frames.
+pub fn longest_gap(stage: Stage, route: [Size]) -> (Size, Size) {
+  var best: Size = 0, frames: Size = 0
+  for after in 0..route.size {
+    while first_fall(stage, hands(stage, route, after, frames + 1)) is none {
+      best = after
+      frames += 1
+    }
+  }
+
+  (best, frames)
+}
+
 // Whether any route goes on forever. It follows all that she could do from a fresh start, and then
 // strikes out each state that has no way onward, until none is left to strike.
 pub fn has_route(stage: Stage) -> Bool {

@@ -43,15 +43,31 @@ pub spec fn is_performable(round: Round, stage: Stage) -> Bool {
   }
 }
 
+// Whether each run is as quick as she can make it, so that no spare time is hidden in one.
+pub spec fn is_brisk(round: Round, stage: Stage) -> Bool {
+  stops = round.stops
+  (every stop in stops { stop.plate < stage.plates.size }) and every i in 0..stops.size {
+    here = stage.plates[stops[i].plate]
+    next = stage.plates[stops[if i + 1 == stops.size { 0 } else { i + 1 }].plate]
+    not can_run(here.spot, next.spot, stage.speed, stops[i].run - 1)
+  }
+}
+
+// Whether the round follows the route as quickly as she can, with one bow of `frames`.
+pub spec fn is_timed(round: Round, stage: Stage, route: [Size], after: Int, frames: Int) -> Bool {
+  round.stops.size == route.size
+    and is_performable(round, stage)
+    and is_brisk(round, stage)
+    and every i, stop in round.stops {
+      stop.plate == route[i] and stop.bow == if i == after { frames } else { 0 }
+    }
+}
+
 // Times a route, which lists the index of the plate at each stop.
 pub fn schedule(stage: Stage, route: [Size], bow: Bow = no_bow) -> Round {
   require bow.after < route.size
   require every plate in route { plate < stage.plates.size }
-  claim is_performable(result, stage)
-  claim result.stops.size == route.size
-  claim every i, stop in result.stops {
-    stop.plate == route[i] and stop.bow == if i == bow.after { bow.frames } else { 0 }
-  }
+  claim is_timed(result, stage, route, bow.after, bow.frames)
 
   var stops = List<Stop>(), clock = 0
   stops.reserve(route.size)

@@ -3,10 +3,10 @@ import random
 import ./anneal { Attempt, Route }
 import ./explore
 import ./frames { Frames }
+import ./gaps
 import ./round { Bow, schedule }
 import ./show { Show }
 import ./stage { Stage }
-import ./waits
 
 pub type Effort = Int where 1 <= it <= 1000
 
@@ -82,7 +82,7 @@ pub fn plan(stage: Stage, settings: Settings = Settings {}) -> Act {
     return Act { show: attempt, verdict: if_late }
   }
 
-  gap = waits.longest_gap(waits.of(stage, schedule(stage, best.route)))
+  gap = gaps.longest(stage, best.route)
   bow = if settings.bow_limit is some(limit) {
     Bow { ..gap, frames: min(gap.frames, limit) }
   } else {

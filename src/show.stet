@@ -15,14 +15,14 @@ pub type Show { pub readonly stage: Stage, pub readonly round: Round, pub readon
   claim if @fall is some(fall) { is_first_fall(@stage, @round, fall) }
 
 // Whether a stop of this lap has the plate in her hand, or still spinning, during this frame.
-spec fn is_kept_up(stops: [Stop], plate: Int, lasts: Int, frame: Int) -> Bool {
+pub spec fn is_kept_up(stops: [Stop], plate: Int, lasts: Int, frame: Int) -> Bool {
   any stop in stops {
     stop.plate == plate and stop.start <= frame < stop.start + stop.spin + lasts
   }
 }
 
 // Whether each frame of a lap finds each plate kept up by that lap or by the one before it.
-spec fn is_endless(stage: Stage, round: Round) -> Bool {
+pub spec fn is_endless(stage: Stage, round: Round) -> Bool {
   every index, plate in stage.plates {
     every frame in 0..round.frames {
       is_kept_up(round.stops, index, plate.lasts, frame)
