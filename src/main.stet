@@ -48,6 +48,25 @@ fn overwrites_stage(options: Options) -> Bool {
 }
 
 fn run(options: Options) -> u8 {
+  // The search gets the stage that was read, and the options that were given.
+  claim before search.plan(planned, settings) {
+    (any read_stage(_) returned given { identical(given, planned) })
+      and settings.seed == options.seed
+      and settings.effort == options.effort
+  }
+
+  // Her bow is as long as the gap and --bow allow, to the frame.
+  claim before write(written, _) {
+    search.bows_up_to(written, options.bow.map(time => frames.within(time.ms())))
+  }
+
+  // It exits with 0 just when it has written a loop.
+  claim if succeeds {
+    any write(written, _) returned _ {
+      result == if written.show.fall is none { 0 } else { 1 }
+    }
+  }
+
   stage = read_stage(options.stage)
   if overwrites_stage(options) { fail bad_input("--out would overwrite the stage") }
 

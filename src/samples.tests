@@ -14,7 +14,7 @@ pub fn row(plates: [(Int, Frames, Frames)]) -> Stage {
 }
 
 type Small = Int where 0 <= it <= 3
-type Life = Int where 0 <= it <= 40
+pub type Life = Int where 0 <= it <= 40
 data SmallPlate { x: Small, y: Small, lasts: Life, spin: Small }
 
 // A stage of up to four plates, with numbers so small that ties are common, and a route on it.

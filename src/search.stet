@@ -4,7 +4,7 @@ import ./anneal { Attempt, Route }
 import ./explore
 import ./frames { Frames }
 import ./gaps
-import ./round { Bow, schedule }
+import ./round { Bow, Round, schedule }
 import ./show { Show }
 import ./stage { Stage }
 
@@ -24,7 +24,36 @@ pub type Verdict =
   | not_found
 
 // Unless the verdict is `endless`, the show is the best attempt.
-pub data Act { show: Show, verdict: Verdict }
+pub type Act { pub readonly show: Show, pub readonly verdict: Verdict }
+  // She's told that there's no route just when a plate falls.
+  claim (@verdict is :endless(_)) == (@show.fall is none)
+  // The gap that's reported is the route's longest.
+  claim if @verdict is :endless(gap) {
+    route = route_of(@show.round)
+    gaps.fits(gap, @show.stage, route) and gaps.is_unbeaten(gap, @show.stage, route)
+  }
+  // She bows in that gap, and nowhere else.
+  claim if @verdict is :endless(gap) {
+    gap.after < @show.round.stops.size and every i, stop in @show.round.stops {
+      stop.bow <= if i == gap.after { gap.frames } else { 0 }
+    }
+  }
+  // A failed attempt loses no time to a bow.
+  claim if @show.fall is not none {
+    every stop in @show.round.stops { stop.bow == 0 }
+  }
+
+spec fn route_of(round: Round) -> [Size] { round.stops.map(stop => stop.plate) }
+
+// Whether her bow fills the gap, or else lasts for just the limit.
+pub spec fn bows_up_to(act: Act, limit: Frames?) -> Bool {
+  if act.verdict is :endless(gap) {
+    gap.after < act.show.round.stops.size
+      and act.show.round.stops[gap.after].bow == min(gap.frames, limit else gap.frames)
+  } else {
+    true
+  }
+}
 
 const restarts = 12
 const polishes = 6
@@ -58,9 +87,22 @@ fn best_from_tours(stage: Stage, settings: Settings, edit rng: random.Rng) -> At
   best
 }
 
+// Makes an act of a route on which she's never late, with the bow in its longest gap.
+pub fn with_bow(stage: Stage, route: [Size], bow_limit: Frames?) -> Act {
+  claim identical(result.show.stage, stage) and route_of(result.show.round) == route
+  claim result.verdict is :endless(_) and bows_up_to(result, bow_limit)
+
+  gap = gaps.longest(stage, route)
+  bow = if bow_limit is some(limit) { Bow { ..gap, frames: min(gap.frames, limit) } } else { gap }
+
+  endless = show.judge(stage, schedule(stage, route, bow))
+  if endless.fall is not none { panic("the search misjudged its own route") }
+  Act { show: endless, verdict: :endless(gap) }
+}
+
 pub fn plan(stage: Stage, settings: Settings = Settings {}) -> Act {
   claim identical(result.show.stage, stage)
-  claim (result.verdict is :endless(_)) == (result.show.fall is none)
+  claim bows_up_to(result, settings.bow_limit)
 
   var rng = random.new(settings.seed), if_late = Verdict.not_found
   var best = best_from_tours(stage, settings, edit rng)
@@ -82,14 +124,5 @@ pub fn plan(stage: Stage, settings: Settings = Settings {}) -> Act {
     return Act { show: attempt, verdict: if_late }
   }
 
-  gap = gaps.longest(stage, best.route)
-  bow = if settings.bow_limit is some(limit) {
-    Bow { ..gap, frames: min(gap.frames, limit) }
-  } else {
-    gap
-  }
-
-  endless = show.judge(stage, schedule(stage, best.route, bow))
-  if endless.fall is not none { panic("the search misjudged its own route") }
-  Act { show: endless, verdict: :endless(gap) }
+  with_bow(stage, best.route, settings.bow_limit)
 }

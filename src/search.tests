@@ -50,3 +50,15 @@ test "a small stage gets a loop just when it has one" (sample: Sample) {
     expect verdict is :impossible
   }
 }
+
+test "a limit shortens the bow, and changes neither the route nor the gap" (
+  sample: Sample,
+  limit: samples.Life,
+) {
+  settings = Settings { seed: sample.seed, changes: 10 }
+  free = plan(sample.stage(), settings)
+  limited = plan(sample.stage(), Settings { ..settings, bow_limit: limit })
+  expect limited.route() == free.route() and limited.verdict == free.verdict
+  expect limited.show.round.stops.map(stop => stop.bow)
+    == free.show.round.stops.map(stop => min(stop.bow, limit))
+}
