@@ -62,6 +62,25 @@ test "a shorter bow leaves the gap as it was, and shortens the loop" with scenar
   })
 }
 
+const square = """
+  speed 2
+  plate A at 0 0 lasts 20 spin 1
+  plate B at 2 0 lasts 20 spin 1
+  plate C at 0 2 lasts 9 spin 1
+  plate D at 2 2 lasts 20 spin 1
+  """
+
+test "the same seed gives the same output, and another may find another route" with scenarios {
+  set_time_limit(120s)
+  with_tool(() => {
+    first = run_command("-", input: square)
+    expect first.exit_code == 0 and run_command("- --seed 1", input: square) == first
+
+    second = run_command("- --seed 2", input: square)
+    expect second.exit_code == 0 and second.stderr != first.stderr
+  })
+}
+
 test "says when there's no time to bow" with scenarios {
   with_tool(() => {
     result = run_command("- -o duo.svg", input: duo.replace("lasts 4", "lasts 3"))
@@ -86,6 +105,7 @@ test "says what's wrong with a stage, and where" with scenarios {
     write_file("twice", "speed 1\nspeed 2\n")
     write_file("binary", [u8(255)])
     expect run_command("twice") == refusal("twice: line 2: the speed was already given")
+    expect run_command("-", input: "speed 1") == refusal("-: there's no `plate` line")
     expect run_command("binary") == refusal("binary: it isn't UTF-8 text")
     expect run_command("missing") == refusal("\"missing\": no such file or folder")
   })

@@ -42,6 +42,30 @@ test "a search that was cut short doesn't call the stage impossible" {
   expect plan(stage, Settings { ..quick, budget: 0 }).verdict is :not_found
 }
 
+test "more effort takes a search further" {
+  stage = row([(0, 7, 1), (2, 7, 1), (4, 7, 1)])
+  brief = Settings { changes: 0, budget: 1 }
+  expect plan(stage, brief).verdict is :not_found
+  expect plan(stage, Settings { ..brief, effort: 100 }).verdict is :impossible
+}
+
+test "she never spins a plate twice running, even across the seam" (sample: Sample) {
+  route = plan(sample.stage(), Settings { seed: sample.seed, changes: 10 }).route()
+  expect route.size == 1 or every i, plate in route { plate != route[(i + 1) % route.size] }
+}
+
+test "an extra stop has to add more than 8 frames to the gap" {
+  // Coming back to the middle plate between the others shortens its wait by a spin and two runs.
+  expect plan(row([(-3, 90, 2), (0, 30, 1), (3, 90, 2)]), quick).route().size == 3
+  expect plan(row([(-3, 90, 3), (0, 30, 1), (3, 90, 3)]), quick).route().size == 4
+}
+
+test "the best attempt is the least late, and not the shortest" {
+  // One tour leaves the middle plate 9 frames late. Two visits leave it 2 frames late each time.
+  act = plan(row([(-3, 90, 1), (0, 5, 1), (3, 90, 1)]), quick)
+  expect act.show.fall?.plate == 1 and [act.visits(0), act.visits(1), act.visits(2)] == [1, 2, 1]
+}
+
 test "a small stage gets a loop just when it has one" (sample: Sample) {
   verdict = plan(sample.stage(), Settings { changes: 0 }).verdict
   if model.has_route(sample.stage()) {
