@@ -1,7 +1,7 @@
 // A slow, plain model of the act, written from the spec. It uses none of the program's timing code.
 import ./stage { Stage }
 
-fn frames_between(stage: Stage, from: Size, to: Size) -> Int {
+pub fn frames_between(stage: Stage, from: Size, to: Size) -> Int {
   across = stage.plates[from].spot.x - stage.plates[to].spot.x
   back = stage.plates[from].spot.y - stage.plates[to].spot.y
   var count = 0
@@ -20,6 +20,18 @@ pub fn hands(stage: Stage, route: [Size], bow_after: Size = 0, bow: Size = 0) ->
 
   held
 }
+
+// Returns the frames that a plate has waited by the start of each frame of some laps, from fresh.
+pub fn waited(held: [Size?], plate: Size, laps: Size) -> List<Int> {
+  var counts: List<Int> = [0]
+  for frame in 0..laps * held.size {
+    counts.push(if held[frame % held.size] == plate { 0 } else { counts[frame] + 1 })
+  }
+
+  counts
+}
+
+pub fn longest_wait(held: [Size?], plate: Size) -> Int { waited(held, plate, 2).max() else 0 }
 
 // Plays five laps a frame at a time, and returns the first plate to fall and the frame.
 pub fn first_fall(stage: Stage, held: [Size?]) -> (Size, Int)? {

@@ -1,6 +1,8 @@
 // Stages and routes for the tests.
 import random
 import ./frames { Frames }
+import ./model
+import ./search { Act }
 import ./stage { Plate, Spot, Stage }
 
 // Returns a row of poles that are one frame apart for each step of x. A plate is (x, lasts, spin).
@@ -38,4 +40,17 @@ pub fn Sample.route(self) -> List<Size> {
   for plate in @extra_stops.filter_map(stop => stop) { route.push(plate % count) }
   rng.shuffle(edit route)
   route
+}
+
+// Returns a loop on the sample's route, whose plates are made to last long enough for it.
+pub fn Sample.endless(self, bow_limit: Frames?) -> Act {
+  var stage = @stage()
+  held = model.hands(stage, @route())
+  for i in 0..stage.plates.size { stage.plates[i].lasts += model.longest_wait(held, i) }
+  search.with_bow(stage, @route(), bow_limit)
+}
+
+// A loop whose gap, of 27 frames, is at neither its first stop nor its first plate.
+pub fn trio(bow_limit: Frames? = none) -> Act {
+  search.with_bow(row([(5, 60, 4), (0, 34, 2), (-2, 70, 3)]), [0, 1, 2, 1], bow_limit)
 }
