@@ -21,6 +21,16 @@ pub fn hands(stage: Stage, route: [Size], bow_after: Size = 0, bow: Size = 0) ->
   held
 }
 
+// Returns the frame at which she finishes the spin at a stop, if she hasn't bowed before it.
+pub fn lets_go(stage: Stage, route: [Size], stop: Size) -> Int {
+  var frame = 0
+  for i in 0..stop {
+    frame += stage.plates[route[i]].spin + frames_between(stage, route[i], route[i + 1])
+  }
+
+  frame + stage.plates[route[stop]].spin
+}
+
 // Returns the frames that a plate has waited by the start of each frame of some laps, from fresh.
 pub fn waited(held: [Size?], plate: Size, laps: Size) -> List<Int> {
   var counts: List<Int> = [0]

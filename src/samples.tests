@@ -54,3 +54,11 @@ pub fn Sample.endless(self, bow_limit: Frames?) -> Act {
 pub fn trio(bow_limit: Frames? = none) -> Act {
   search.with_bow(row([(5, 60, 4), (0, 34, 2), (-2, 70, 3)]), [0, 1, 2, 1], bow_limit)
 }
+
+fn briefly_planned(stage: Stage) -> Act { search.plan(stage, search.Settings { changes: 10 }) }
+
+// Returns the act that a brief search finds, which may be a failed attempt.
+pub fn Sample.planned(self) -> Act { briefly_planned(@stage()) }
+
+// A failed attempt, in which P1 falls.
+pub fn doomed() -> Act { briefly_planned(row([(0, 60, 3), (6, 14, 2)])) }

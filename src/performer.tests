@@ -1,0 +1,98 @@
+// These tests watch her in the finished picture, and compare what she does with the model.
+import ./model
+import ./picture
+import ./samples { Life, Sample, trio }
+import ./search { Act }
+import ./viewer { Pixel, Screen }
+
+// Where she stands to work a pole: to its left, by a distance that shrinks with the pole.
+fn beside(screen: Screen, plate: Size) -> Pixel {
+  point = screen.at(screen.pole(plate), 0, x: -26.0)
+  Pixel { ..point, y: point.y + 1.0 }
+}
+
+// The picture rounds a position to 0.1 pixels, and a scale to 0.01.
+fn is_near(one: Pixel, other: Pixel) -> Bool { one.distance(other) < 0.3 }
+
+// Returns where she should be as each frame of a lap begins.
+fn track(screen: Screen, act: Act) -> List<Pixel> {
+  stops = act.show.round.stops
+  var points = List<Pixel>()
+  for i, stop in stops {
+    (from, to) = (beside(screen, stop.plate), beside(screen, stops[(i + 1) % stops.size].plate))
+    points.grow_by(stop.spin + stop.bow, from)
+    for frame in 0..stop.run {
+      share = F64(frame) / F64(stop.run)
+      points.push(Pixel {
+        x: from.x + (to.x - from.x) * share,
+        y: from.y + (to.y - from.y) * share,
+      })
+    }
+  }
+
+  points
+}
+
+test "she stands at the pole that she spins, and runs steadily to the next, across the seam too" (
+  sample: Sample,
+  limit: Life?,
+) {
+  for act in [trio(), sample.endless(limit)] {
+    screen = Screen(picture.draw(act))
+    (feet, points) = (screen.feet(), track(screen, act))
+    expect screen.frames == points.size
+    for frame in 0..=screen.frames {
+      expect is_near(screen.at(feet, frame), points[frame % points.size])
+    }
+  }
+}
+
+test "in a failed attempt she follows the route, and stops when the plate falls" (sample: Sample) {
+  for act in [samples.doomed(), sample.planned()] {
+    fall = act.show.fall else continue
+    screen = Screen(picture.draw(act))
+    (feet, points) = (screen.feet(), track(screen, act))
+    for frame in 0..=screen.frames {
+      expect is_near(
+        screen.at(feet, frame),
+        points[frame.clamp(0, max(fall.frame - 1, 0)) % points.size],
+      )
+    }
+  }
+}
+
+test "the star is at the longest gap, and she's cheered just while she bows" (
+  sample: Sample,
+  limit: Life?,
+) {
+  for act in [trio(limit), sample.endless(limit)] {
+    (stage, route) = (act.show.stage, act.show.round.stops.map(stop => stop.plate))
+    (after, gap) = model.longest_gap(stage, route)
+    screen = Screen(picture.draw(act))
+    stars = screen.all("d", "M0 -26L")
+    expect stars.size == min(gap, 1)
+    star = stars.first() else continue
+    expect is_near(screen.at(star, 0), beside(screen, route[after]))
+    expect screen.saying("{(F64(gap) / 25.0).to_fixed(2)} s to bow").size == 1
+
+    start = model.lets_go(stage, route, after)
+    cheers = screen.saying("Brava!")
+    for frame in 0..screen.frames {
+      is_bowing = start <= frame < start + min(gap, limit else gap)
+      expect cheers.any(cheer => screen.is_shown(cheer, frame)) == is_bowing
+    }
+  }
+}
+
+test "she bends low in her bow, and faces the pole to spin and the way that she runs" {
+  screen = Screen(picture.draw(trio()))
+  trunk = screen.one("d", "M0 -30V-37")
+  for frame in 0..screen.frames {
+    // She runs left from frame 4, bows from 11 to 38, runs left again, and comes back from 43.
+    if screen.value(screen.parent(trunk), frame) > 60.0 { expect 11 <= frame < 38 }
+    faces_right = screen.at(screen.feet(), frame, x: 1.0).x > screen.at(screen.feet(), frame).x
+    expect faces_right == not (4 <= frame < 9 or 11 <= frame < 40)
+  }
+
+  expect screen.value(screen.parent(trunk), 24) > 60.0
+}

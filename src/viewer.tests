@@ -1,0 +1,150 @@
+// Plays a finished SVG as a browser would, so that tests can look at what's on the screen in each
+// frame. It reads only the text, and uses none of the program's drawing code.
+import html
+
+pub data Pixel { x: F64, y: F64 }
+
+pub fn Pixel.distance(self, other: Pixel) -> F64 { (@x - other.x).hypot(@y - other.y) }
+
+// An element, with any animation that's directly inside it.
+type Node {
+  tag: html.Tag,
+  parent: Size?,
+  text: Text = "",
+  animation: html.Tag? = none,
+  values: List<List<F64>> = [],  // the animation's numbers, for each frame and the end
+}
+
+// Elements are named by their positions in the file.
+pub type Screen { nodes: List<Node>, pub readonly frames: Size }
+
+fn numbers(text: Str) -> List<F64> { text.words().filter_map(word => word.to_float()) }
+
+fn attribute(tag: html.Tag, name: Str) -> Str { tag.get(name) else panic("no {name}") }
+
+pub fn Screen.new(svg: Str) -> Screen {
+  var nodes = List<Node>(), open = List<Size>(), frames: Size = 0
+  for token in html.tokens(svg) {
+    match token {
+      :start(tag) if tag.name.starts_with("animate") => {
+        edit node = nodes[open[open.size - 1]]
+        node.animation = tag
+        node.values = attribute(tag, "values").split(';').map(value => numbers(value))
+        if tag.get("keytimes") is none { frames = Size(node.values.size - 1) }
+      }
+      :start(tag) => {
+        nodes.push(Node { tag, parent: open.last() })
+        if not tag.is_self_closing { open.push(Size(nodes.size - 1)) }
+      }
+      :end(_) => _ = open.pop()
+      :text(words) => if open.last() is some(inside) { nodes[inside].text.add(words) }
+      :comment(_) => {}
+    }
+  }
+
+  Screen { nodes, frames }
+}
+
+pub fn Screen.parent(self, node: Size) -> Size { @nodes[node].parent else panic("it's the root") }
+
+// Returns the node, and then each that it's inside.
+fn Screen.lineage(self, node: Size) -> List<Size> {
+  var line: List<Size> = [node]
+  while @nodes[line[line.size - 1]].parent is some(outer) { line.push(outer) }
+  line
+}
+
+// Returns the elements inside a group whose attribute begins with these words.
+pub fn Screen.all(self, name: Str, start: Str, inside: Size = 0) -> List<Size> {
+  var found = List<Size>()
+  for i, node in @nodes {
+    if node.tag.get(name) is some(value) and value.starts_with(start) and @lineage(i).has(inside) {
+      found.push(i)
+    }
+  }
+
+  found
+}
+
+pub fn Screen.one(self, name: Str, start: Str, inside: Size = 0) -> Size {
+  [only] = @all(name, start, inside) else panic("expected one element with {name}={start}")
+  only
+}
+
+// Returns the elements that say just this.
+pub fn Screen.saying(self, words: Str) -> List<Size> {
+  var found = List<Size>()
+  for i, node in @nodes {
+    if node.tag.name == "text" and node.text == words { found.push(i) }
+  }
+
+  found
+}
+
+pub fn Screen.number(self, node: Size, name: Str) -> F64 {
+  numbers(attribute(@nodes[node].tag, name))[0]
+}
+
+// Returns the first number of a group's animation, such as its angle or its opacity.
+pub fn Screen.value(self, group: Size, frame: Int) -> F64 { @nodes[group].values[frame][0] }
+
+fn transformed(point: Pixel, kind: Str, by: [F64]) -> Pixel {
+  (first, last) = (by[0], by[by.size - 1])
+  (sin, cos) = (first.to_radians().sin(), first.to_radians().cos())
+  match kind {
+    "translate" => Pixel { x: point.x + first, y: point.y + last }
+    "scale" => Pixel { x: point.x * first, y: point.y * last }
+    "rotate" => Pixel { x: point.x * cos - point.y * sin, y: point.x * sin + point.y * cos }
+    else => panic("an unknown transform, {kind}")
+  }
+}
+
+// Returns where a point of an element is as a frame begins.
+pub fn Screen.at(self, node: Size, frame: Int, x: F64 = 0.0, y: F64 = 0.0) -> Pixel {
+  var point = Pixel { x, y }
+  for outer in @lineage(node) {
+    group = @nodes[outer]
+    if group.animation is some(tag) and tag.get("type") is some(kind) {
+      point = transformed(point, kind, group.values[frame])
+    } else if group.tag.get("transform") is some(steps) {
+      for step in steps.split(')').list().reversed() {
+        if step.trim().cut('(') is (kind, some(by)) {
+          point = transformed(point, kind, numbers(by))
+        }
+      }
+    }
+  }
+
+  point
+}
+
+// Whether an element is displayed in the middle of a frame.
+pub fn Screen.is_shown(self, node: Size, frame: Int) -> Bool {
+  now = (F64(frame) + 0.5) / F64(@frames)
+  @lineage(node).all(outer => {
+    tag = @nodes[outer].animation else return true
+    times = tag.get("keytimes") else return true
+    latest = times.split(';').filter(time => numbers(time)[0] <= now).size - 1
+    attribute(tag, "values").split(';').get(latest) == "inline"
+  })
+}
+
+// The parts of this program's picture that several tests look for.
+
+// Returns the group of a plate's pole, whose origin is at its foot.
+pub fn Screen.pole(self, plate: Size) -> Size { @parent(@saying("P{plate}")[0]) }
+
+// Returns the pool of light at her feet.
+pub fn Screen.feet(self) -> Size { @one("fill", "url(#light)") }
+
+test "follows nested transforms and what's shown, frame by frame" {
+  screen = Screen(
+    `<svg><g transform="translate(10 20) scale(2)"><g transform="rotate(0)">`
+      + `<animateTransform type="rotate" values="0;90;0"/><g display="none">`
+      + `<animate keyTimes="0;0.5" values="none;inline"/><path id="dot"/></g></g></g></svg>`
+  )
+  dot = screen.one("id", "dot")
+  expect screen.frames == 2 and screen.at(dot, 0, x: 1.0) == Pixel { x: 12.0, y: 20.0 }
+  expect screen.at(dot, 1, x: 1.0).distance(Pixel { x: 10.0, y: 22.0 }) < 1e-9
+  expect not screen.is_shown(dot, 0) and screen.is_shown(dot, 1)
+}
