@@ -1,0 +1,137 @@
+// These tests watch the plates in the finished picture, and compare them with the model.
+import ./model
+import ./picture
+import ./samples { Life, Sample, doomed, trio }
+import ./search { Act }
+import ./viewer { Screen }
+
+// What the audience sees of a plate as a frame begins, beside what the model says of it.
+data Sight {
+  swing: F64,  // in degrees
+  turn: F64,   // in degrees
+  glow: F64,
+  is_held: Bool,  // during this frame
+  used: F64,      // the share of its time that it has waited
+}
+
+// Watches a plate through a lap of a loop and back to the seam, or until the first fall.
+fn watch(screen: Screen, act: Act, plate: Size) -> List<Sight> {
+  (stage, stops) = (act.show.stage, act.show.round.stops)
+  after = Size(stops.find_where(stop => stop.bow > 0) else 0)
+  held = model.hands(stage, stops.map(stop => stop.plate), after, Size(stops[after].bow))
+  waited = model.waited(held, plate, 2)[if act.show.fall is none { held.size } else { 0 }..]
+
+  face = screen.parent(screen.one("r", "34", inside: screen.pole(plate)))
+  dish = screen.parent(face)
+  glow = screen.parent(screen.parent(screen.one("fill", "url(#alarm)", inside: screen.pole(plate))))
+  List.filled_by((act.show.fall?.frame else held.size) + 1, frame => {
+    // It tips sideways and toward the audience in turn, which opens or closes its ellipse.
+    center = screen.at(dish, frame)
+    openness = screen.at(dish, frame, y: 1.0).distance(center)
+      / screen.at(dish, frame, x: 1.0).distance(center)
+    Sight {
+      swing: screen.value(screen.parent(dish), frame).hypot((openness - 0.3) * 150.0),
+      turn: screen.value(face, frame),
+      glow: screen.value(glow, frame),
+      is_held: held[frame % held.size] == plate,
+      used: F64(waited[frame]) / F64(max(stage.plates[plate].lasts, 1)),
+    }
+  })
+}
+
+fn for_each_plate(acts: [Act], look: fn([Sight])) {
+  for act in acts {
+    screen = Screen(picture.draw(act))
+    for plate in 0..act.show.stage.plates.size { look(watch(screen, act, plate)) }
+  }
+}
+
+// The picture rounds a plate's openness to 0.01, so a swing is only known to within this.
+const swing_rounding = 0.76
+
+test "a drawn wobble only grows until she spins it, from slight to wild" (
+  sample: Sample,
+  limit: Life?,
+) {
+  for_each_plate([trio(), doomed(), sample.endless(limit), sample.planned()], sights => {
+    var widest = 0.0
+    for sight in sights {
+      expect sight.swing >= widest - 2.0 * swing_rounding
+      widest = if sight.is_held { 0.0 } else { max(widest, sight.swing) }
+
+      if sight.used >= 0.85 { expect sight.swing > 20.0 }
+      if sight.used <= 0.1 and not sight.is_held { expect sight.swing < 2.0 }
+    }
+  })
+}
+
+test "a drawn plate turns in every frame, and only slows until she spins it" (
+  sample: Sample,
+  limit: Life?,
+) {
+  for_each_plate([trio(), doomed(), sample.endless(limit), sample.planned()], sights => {
+    var slowest = F64.infinity()
+    for frame in 0..sights.size - 1 {
+      step = sights[frame + 1].turn - sights[frame].turn
+      if sights[frame].is_held { slowest = F64.infinity() }
+      expect 0.0 < step < slowest + 0.21  // Each angle is rounded to 0.1.
+      if not sights[frame].is_held { slowest = min(slowest, step) }
+    }
+  })
+}
+
+test "a plate that's about to fall turns at less than half the rate of a fresh one" {
+  sights = watch(Screen(picture.draw(trio())), trio(), 1)
+  expect sights[11].used == 0.0 and sights[45].used == 1.0
+  expect sights[45].turn - sights[44].turn < (sights[12].turn - sights[11].turn) / 2.0
+}
+
+test "a waiting plate glows just when it's past 85% of its time" (sample: Sample, limit: Life?) {
+  for_each_plate([trio(), doomed(), sample.endless(limit), sample.planned()], sights => {
+    for frame, sight in sights {
+      is_being_spun = frame > 0 and sights[frame - 1].is_held
+      if not is_being_spun { expect (sight.glow > 0.0) == (sight.used > 0.85) }
+    }
+  })
+}
+
+test "the plate that's named leaves its pole at that frame and breaks, and no other does" (
+  sample: Sample,
+) {
+  for act in [doomed(), sample.planned()] {
+    fall = act.show.fall else continue
+    screen = Screen(picture.draw(act))
+    for plate in 0..act.show.stage.plates.size {
+      face = screen.one("r", "34", inside: screen.pole(plate))
+      pole = screen.one("stroke", "#f1d9a7", inside: screen.pole(plate))
+      height = screen.at(pole, 0).distance(screen.at(face, 0))
+      for frame in 0..screen.frames {
+        has_left = (screen.at(pole, frame).distance(screen.at(face, frame)) - height).abs() > 0.01
+        expect has_left == (plate == fall.plate and frame > fall.frame)
+        expect screen.is_shown(face, frame) == (plate != fall.plate or frame < fall.frame + 14)
+      }
+    }
+
+    [crash] = screen.saying("CRASH!") else panic("one crash")
+    for frame in 0..screen.frames {
+      expect screen.is_shown(crash, frame) == (frame >= fall.frame + 14)
+    }
+  }
+}
+
+test "poles stand as they were laid out, from left to right and from front to back" (
+  sample: Sample,
+) {
+  plates = sample.stage().plates
+  screen = Screen(picture.draw(sample.planned()))
+  for i, one in plates {
+    for j, other in plates {
+      (here, there) = (screen.at(screen.pole(i), 0), screen.at(screen.pole(j), 0))
+      expect (here.y > there.y) == (one.spot.y < other.spot.y)
+      if one.spot.y == other.spot.y { expect (here.x < there.x) == (one.spot.x < other.spot.x) }
+
+      // What's nearer is painted later.
+      if one.spot.y < other.spot.y { expect screen.pole(i) > screen.pole(j) }
+    }
+  }
+}
