@@ -83,12 +83,16 @@ fn row(film: Film, plate: Size) -> Html {
     """
 }
 
+// The band covers her bow. If that's shorter than the gap, the rest of the gap isn't in the lap.
 fn gap_band(film: Film, gap: Bow, bottom: Int) -> Html {
-  start = film.show.round.stops[gap.after].lets_go()
-  (from, to) = (x_at(film, start), x_at(film, start + gap.frames))
+  stop = film.show.round.stops[gap.after]
+  (from, to) = (x_at(film, stop.lets_go()), x_at(film, stop.sets_off()))
+
+  // With no width at all, a viewer wouldn't even draw the outline.
+  width = if gap.frames == 0 { 0.0 } else { max(to - from, 0.1) }
   words = if gap.frames == 0 { "no gap for a bow" } else { "longest gap: {seconds(gap.frames)} s" }
   """
-    <rect x="{number(from)}" y="{top}" width="{number(to - from)}" height="{bottom - top}" fill="#ffd23f" fill-opacity="0.16" stroke="#ffd23f"/>
+    <rect x="{number(from)}" y="{top}" width="{number(width)}" height="{bottom - top}" fill="#ffd23f" fill-opacity="0.16" stroke="#ffd23f"/>
     <text x="{number((from + to) / 2.0)}" y="{top - 7}" text-anchor="middle" fill="#ffd23f">{words}</text>
     """
 }

@@ -1,6 +1,10 @@
+import ./model
+import ./picture
 import ./round { schedule }
-import ./samples
+import ./samples { Life, Sample, trio }
+import ./search
 import ./show
+import ./viewer { Screen }
 
 // She bows for 5 frames, and gets back to the first plate just in time.
 fn duo() -> Film {
@@ -22,3 +26,41 @@ test "a row rises as she spins its plate, and falls to nothing as it fades" {
 }
 
 expect label("Grandmother's Best") == "Grandmother's …"
+
+fn playhead_at(screen: Screen, frame: Int) -> F64 {
+  screen.at(screen.one("stroke", "#fff", inside: screen.one("id", "playhead")), frame).x
+}
+
+test "the playhead enters the band as the gap begins, and leaves it as her bow ends" (
+  sample: Sample,
+  limit: Life?,
+) {
+  for act in [trio(limit), sample.endless(limit)] {
+    (stage, route) = (act.show.stage, act.show.round.stops.map(stop => stop.plate))
+    (after, gap) = model.longest_gap(stage, route)
+    start = model.lets_go(stage, route, after)
+    screen = Screen(picture.draw(act))
+    band = screen.one("fill-opacity", "0.16")
+    (from, width) = (screen.number(band, "x"), screen.number(band, "width"))
+    expect from == playhead_at(screen, start)
+    expect (width > 0.0) == (gap > 0)
+    expect (from + width - playhead_at(screen, start + min(gap, limit else gap))).abs() < 0.21
+
+    words = if gap == 0 {
+      "no gap for a bow"
+    } else {
+      "longest gap: {(F64(gap) / 25.0).to_fixed(2)} s"
+    }
+
+    expect from <= screen.number(screen.saying(words)[0], "x") <= from + width
+  }
+}
+
+test "a short bow's band stays on the chart" {
+  act = search.with_bow(samples.row([(0, 100, 25)]), [0], each(0, 5))
+  screen = Screen(picture.draw(act))
+  band = screen.one("fill-opacity", "0.16")
+  expect screen.number(band, "width") > 0.0
+  expect screen.number(band, "x") + screen.number(band, "width") <= 830.11
+  expect screen.number(screen.saying("longest gap: 4.00 s")[0], "x") <= 830.11
+}
