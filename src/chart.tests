@@ -64,3 +64,54 @@ test "a short bow's band stays on the chart" {
   expect screen.number(band, "x") + screen.number(band, "width") <= 830.11
   expect screen.number(screen.saying("longest gap: 4.00 s")[0], "x") <= 830.11
 }
+
+test "each row has a dot at each near disaster, and gives its closest call" (
+  sample: Sample,
+  limit: Life?,
+) {
+  for act in [trio(limit), sample.endless(limit)] {
+    (stage, route) = (act.show.stage, act.show.round.stops.map(stop => stop.plate))
+    (after, gap) = model.longest_gap(stage, route)
+    held = model.hands(stage, route, after, min(gap, limit else gap))
+    screen = Screen(picture.draw(act))
+    for index, plate in stage.plates {
+      waited = model.waited(held, index, 2)[held.size..]
+      var close_calls = List<F64>()
+      for frame, wait in waited[..held.size] {
+        if held[frame] == index and wait > 0 and wait * 100 >= plate.lasts * 85 {
+          close_calls.push(playhead_at(screen, frame))
+        }
+      }
+
+      its_row = screen.parent(screen.saying("P{index}")[1])
+      expect screen.all("cx", "", inside: its_row).map(dot => screen.number(dot, "cx"))
+        == close_calls
+
+      spare = plate.lasts - model.longest_wait(held, index)
+      note = if spare == 0 {
+        "on its last frame"
+      } else {
+        "{(F64(spare) / 25.0).to_fixed(2)} s to spare"
+      }
+
+      expect screen.saying(note).any(text => screen.parent(text) == its_row)
+    }
+  }
+}
+
+test "a near disaster begins at 85% of a plate's time" {
+  stage = samples.row([(0, 100, 1)])
+  expect picture.draw(search.with_bow(stage, [0], 84)).count(`r="4.5"`) == 0
+  expect picture.draw(search.with_bow(stage, [0], 85)).count(`r="4.5"`) == 1
+}
+
+test "a failed attempt's chart crosses out the plate that falls, as it falls" {
+  act = samples.doomed()
+  fall = act.show.fall else panic("no fall")
+  screen = Screen(picture.draw(act))
+  its_row = screen.parent(screen.saying("P1")[1])
+  expect screen.parent(screen.one("d", "M{number(playhead_at(screen, fall.frame))} -9m")) == its_row
+  expect screen.saying("falls at {seconds(fall.frame)} s").map(text => screen.parent(text))
+    == [its_row]
+  expect screen.all("fill-opacity", "0.16").is_empty()
+}
