@@ -2,6 +2,7 @@
 // entry for each frame and one more for the end, which in a loop is the same as the first.
 import math { tau }
 import ./frames
+import ./round { Round }
 import ./show { Show }
 
 pub type Doing = spinning | bowing | running | aghast
@@ -12,15 +13,52 @@ pub data Beat { stop: Size, doing: Doing, elapsed: Int, length: Int } where 0 <=
 // How long the picture dwells on a fallen plate before it starts again.
 pub const aftermath = 3 * frames.per_second
 
+// Whether this beat is what the round has her doing at a frame of its first lap or its second.
+spec fn is_on_cue(beat: Beat, round: Round, frame: Int) -> Bool {
+  stop = round.stops.get(beat.stop) else return false
+  began = (if frame < round.frames { frame } else { frame - round.frames }) - beat.elapsed
+  match beat.doing {
+    :spinning => began == stop.start and beat.length == stop.spin
+    :bowing => began == stop.start + stop.spin and beat.length == stop.bow
+    :running => began == stop.start + stop.spin + stop.bow and beat.length == stop.run
+    :aghast => false
+  }
+}
+
 // Returns the first frames of the round, which repeats if need be. It stops partway through an
 // action, since a hopeless run across a huge stage may take weeks.
 fn first_beats(show: Show, count: Int) -> List<Beat> {
+  proved require 0 <= count < 2 * show.round.frames
+  claim result.size == count
+  claim every frame, beat in result { is_on_cue(beat, show.round, frame) }
+
   var beats = List<Beat>()
   loop {
+    invariant beats.size <= count and (beats.size == 0 or beats.size == show.round.frames)
+    invariant every frame, beat in beats { is_on_cue(beat, show.round, frame) }
+
+    spec lap = beats.size
     for index, stop in show.round.stops {
+      invariant beats.size <= count
+      invariant beats.size == lap + (show.round.stops.get(index)?.start else show.round.frames)
+      invariant every frame, beat in beats { is_on_cue(beat, show.round, frame) }
+
       actions = [(Doing.spinning, stop.spin), (Doing.bowing, stop.bow), (Doing.running, stop.run)]
-      for (doing, length) in actions {
+      for done, (doing, length) in actions {
+        invariant beats.size <= count
+        invariant beats.size
+          == lap
+            + stop.start
+            + (if done > 0 { stop.spin } else { 0 })
+            + (if done > 1 { stop.bow } else { 0 })
+            + (if done > 2 { stop.run } else { 0 })
+        invariant every frame, beat in beats { is_on_cue(beat, show.round, frame) }
+
+        spec began = beats.size
         for elapsed in 0..length {
+          invariant beats.size <= count and beats.size == began + elapsed
+          invariant every frame, beat in beats { is_on_cue(beat, show.round, frame) }
+
           if beats.size == count { return beats }
           beats.push(Beat { stop: index, doing, elapsed, length })
         }
@@ -31,8 +69,21 @@ fn first_beats(show: Show, count: Int) -> List<Beat> {
 
 // A loop is one lap. A failed attempt runs until its plate falls, and then dwells on that.
 pub type Film { pub readonly show: Show, pub readonly beats: List<Beat> }
+  // A loop's film has just the round's frames.
+  claim @beats.size
+    == if @show.fall is some(fall) { fall.frame + aftermath } else { @show.round.frames }
+  // Until any fall, each frame has her doing what the round says.
+  claim every frame, beat in @beats {
+    if @show.fall is some(fall) and frame >= fall.frame {
+      beat.doing is :aghast
+    } else {
+      is_on_cue(beat, @show.round, frame)
+    }
+  }
 
 pub fn Film.new(take show: Show) -> Film {
+  claim identical(result.show, old show)
+
   var beats = first_beats(show, show.fall?.frame else show.round.frames)
   if show.fall is none { return Film { show, beats } }
 
