@@ -15,21 +15,59 @@ SPEED = Fraction(7, 2)
 FRAME = Fraction(1, 25)
 
 
-def run(plates):
+def run(plates, options=(), exit_code=0):
     stage = f"speed {float(SPEED)}\n"
     for i, plate in enumerate(plates):
         stage += "plate P{} at {:.3f} {:.3f} lasts {:.3f} spin {:.3f}\n".format(i, *map(float, plate))
-    command = [os.environ["PROGRAM"], "-", "-o", "loop.svg"]
+    command = [os.environ["PROGRAM"], "-", "-o", "loop.svg", *options]
     result = subprocess.run(command, input=stage, capture_output=True, text=True)
-    assert result.returncode == 0, stage + result.stdout + result.stderr
+    assert result.returncode == exit_code, stage + result.stdout + result.stderr
     return result.stdout
 
 
-def check(plates):
-    sheet = run(plates)
-    total = int(re.search(r"= ([\d,]+) frames", sheet)[1].replace(",", ""))
+# A stop is its first frame, its plate, and the frames of its spin, any bow and its run.
+def read_stops(sheet):
     rows = re.findall(r"^ *[\d.]+ +(\d+) +P(\d+)((?: +\d+)+)$", sheet, re.M)
-    stops = [(int(start), int(plate), [int(n) for n in parts.split()]) for start, plate, parts in rows]
+    return [(int(start), int(plate), [int(n) for n in parts.split()]) for start, plate, parts in rows]
+
+
+# Plays three laps with just this bow, and returns the first frame in which a plate is overdue, and
+# that plate. Returns None if they all stay up.
+def first_fall(plates, stops, bow_after=0, bow=0):
+    frame, let_go, falls = 0, [0] * len(plates), []
+    for i, (_, index, parts) in enumerate(stops * 3):
+        if (frame - let_go[index]) * FRAME > plates[index].lasts:
+            falls.append((let_go[index] + plates[index].lasts // FRAME, index))
+        let_go[index] = frame + parts[0]
+        frame += parts[0] + parts[-1] + (bow if i % len(stops) == bow_after else 0)
+    return min(falls, default=None)
+
+
+def check_gap(plates, sheet, stops, bow_limit):
+    said = re.search(r"gap for a bow is ([\d.]+) s, at ([\d.]+) s, after P(\d+)\.", sheet)
+    gap = Fraction(said[1]) / FRAME if said else 0
+    assert all(first_fall(plates, stops, i, gap + 1) for i in range(len(stops)))
+    after = next(i for i in range(len(stops)) if not first_fall(plates, stops, i, gap))
+    if said:
+        start, plate, parts = stops[after]
+        assert (Fraction(said[2]), int(said[3])) == ((start + parts[0]) * FRAME, plate)
+
+    bow = gap if bow_limit is None else min(gap, Fraction(bow_limit) // FRAME)
+    for i, (_, _, parts) in enumerate(stops):
+        assert sum(parts[1:-1]) == (bow if i == after else 0)
+
+
+def check_failure(plates):
+    sheet = run(plates, exit_code=1)
+    said = re.search(r"P(\d+) falls at ([\d.]+) s", sheet)
+    assert sheet.startswith("No route found")
+    assert first_fall(plates, read_stops(sheet)) == (Fraction(said[2]) / FRAME, int(said[1]))
+
+
+def check(plates, bow_limit=None):
+    sheet = run(plates, [] if bow_limit is None else ["--bow", f"{bow_limit}s"])
+    total = int(re.search(r"= ([\d,]+) frames", sheet)[1].replace(",", ""))
+    stops = read_stops(sheet)
     assert {plate for _, plate, _ in stops} == set(range(len(plates)))
 
     # Play two laps, so that each wait across the seam is seen.
@@ -44,6 +82,7 @@ def check(plates):
         let_go[index] = frame + parts[0]
         frame += sum(parts)
     assert frame == 2 * total
+    check_gap(plates, sheet, stops, bow_limit)
 
     durations = {node.get("dur") for node in xml.parse("loop.svg").iter() if node.get("dur")}
     assert {Fraction(duration[:-1]) for duration in durations} == {total * FRAME}
@@ -77,3 +116,5 @@ rng = random.Random(1)
 for count in [3, 5, 6, 7, 8, 10, 12]:
     check(planted(count, rng))
 check(random_plates(108, rng))
+check(random_plates(9, rng), bow_limit="2.519")
+check_failure([plate._replace(lasts=round(plate.lasts / 25, 3)) for plate in random_plates(12, rng)])
