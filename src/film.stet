@@ -35,29 +35,23 @@ fn first_beats(show: Show, count: Int) -> List<Beat> {
   var beats = List<Beat>()
   loop {
     invariant beats.size <= count and (beats.size == 0 or beats.size == show.round.frames)
-    invariant every frame, beat in beats { is_on_cue(beat, show.round, frame) }
 
     spec lap = beats.size
     for index, stop in show.round.stops {
-      invariant beats.size <= count
       invariant beats.size == lap + (show.round.stops.get(index)?.start else show.round.frames)
-      invariant every frame, beat in beats { is_on_cue(beat, show.round, frame) }
 
       actions = [(Doing.spinning, stop.spin), (Doing.bowing, stop.bow), (Doing.running, stop.run)]
       for done, (doing, length) in actions {
-        invariant beats.size <= count
         invariant beats.size
           == lap
             + stop.start
             + (if done > 0 { stop.spin } else { 0 })
             + (if done > 1 { stop.bow } else { 0 })
             + (if done > 2 { stop.run } else { 0 })
-        invariant every frame, beat in beats { is_on_cue(beat, show.round, frame) }
 
         spec began = beats.size
         for elapsed in 0..length {
           invariant beats.size <= count and beats.size == began + elapsed
-          invariant every frame, beat in beats { is_on_cue(beat, show.round, frame) }
 
           if beats.size == count { return beats }
           beats.push(Beat { stop: index, doing, elapsed, length })

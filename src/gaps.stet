@@ -3,7 +3,7 @@ part proofs/gaps
 
 import ./round { Bow, Round, is_brisk, is_performable, is_timed, schedule }
 import ./show { is_endless, is_kept_up }
-import ./stage { Spot, Stage, can_run, squares_in_order }
+import ./stage { Spot, Stage, can_run }
 import ./waits { Wait, are_waits_of, frames_between, has_room, is_next_visit, spans }
 
 // Whether she can perform this round, it follows the route, and it keeps every plate up. It may

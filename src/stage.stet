@@ -40,7 +40,7 @@ pub fn run_frames(from: Spot, to: Spot, speed: Speed) -> Size {
   count
 }
 
-pub proof fn squares_in_order(low: Int, high: Int) {
+proof fn squares_in_order(low: Int, high: Int) {
   require 0 <= low <= high
   claim low * low <= high * high
 }

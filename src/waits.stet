@@ -63,6 +63,8 @@ pub fn of(stage: Stage, round: Round) -> List<Wait> {
   var waits = List.filled(round.stops.size, Wait { until_stop: 0, frames: 0, spare: 0 })
   for i, stop in reverse round.stops {
     invariant next_stop.size == stage.plates.size and waits.size == round.stops.size
+
+    // A plate's next stop is its first from here on, or else its first of the lap.
     invariant every k in 0..round.stops.size {
       plate = round.stops[k].plate
       plate < next_stop.size
@@ -116,19 +118,9 @@ pub fn longest_gap(waits: [Wait]) -> Bow {
 
   var room = List.filled(waits.size, Int.max_value())
   for first, wait in waits {
-    invariant room.size == waits.size
-    invariant every k in 0..room.size {
-      every from in 0..first {
-        if spans(from, waits[from].until_stop, k) { room[k] <= waits[from].spare }
-      }
-    }
-
-    invariant every k in 0..room.size {
-      room[k] == Int.max_value() or not has_room(waits, k, room[k] + 1)
-    }
-
     var stop: Size = first
     loop {
+      // Each stop's room is the least to spare among the waits so far that span it.
       invariant room.size == waits.size
         and stop < waits.size
         and spans(first, wait.until_stop, stop)

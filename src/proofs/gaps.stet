@@ -6,21 +6,9 @@ spec fn start_of(round: Round, stop: Int) -> Int {
   if 0 <= stop < round.stops.size { round.stops[stop].start } else { round.frames }
 }
 
-proof fn stops_in_order(round: Round, earlier: Int, later: Int) {
-  require 0 <= earlier < later <= round.stops.size
-  claim round.stops[earlier].start + round.stops[earlier].spin <= start_of(round, later)
-
-  prove start_of(round, earlier + 1) <= start_of(round, later)
-}
-
 proof fn more_time_is_enough(from: Spot, to: Spot, speed: Int, count: Int, more: Int) {
   require speed >= 1, can_run(from, to, speed, count)
   claim if count <= more { can_run(from, to, speed, more) }
-
-  if count <= more {
-    prove 0 <= count * speed <= more * speed
-    squares_in_order(count * speed, more * speed)
-  }
 }
 
 proof fn brisk_runs_are_shortest(stage: Stage, brisk: Round, other: Round, i: Int) {
@@ -94,20 +82,14 @@ pub proof fn no_wait_is_too_long(stage: Stage, round: Round, from: Int, until: I
   if frames_between(round, from, until) > lasts {
     prove every k in 0..from {
       round.stops[k].start + round.stops[k].spin <= round.stops[from].start
-    } by {
-      stops_in_order(round, k, from)
-    }
-
-    prove every k in 0..round.stops.size {
-      round.stops[k].start + round.stops[k].spin <= round.frames
-    } by {
-      stops_in_order(round, k, round.stops.size)
     }
 
     frame = if out < round.frames { out } else { out - round.frames }
     prove 0 <= frame < round.frames
+
+    // Neither this lap nor the one before it does.
     prove not is_kept_up(round.stops, plate, lasts, frame)
-    prove not is_kept_up(round.stops, plate, lasts, frame + round.frames)
+      and not is_kept_up(round.stops, plate, lasts, frame + round.frames)
   }
 }
 
@@ -117,6 +99,7 @@ proof fn same_visits(one: Round, other: Round, from: Int, until: Int) {
   claim is_next_visit(other.stops, from, until)
 }
 
+// A bow lengthens each wait that spans it, and none of those may grow too long.
 proof fn bows_need_room(stage: Stage, route: [Size], plain: Round, found: [Wait], other: Round) {
   require is_timed(plain, stage, route, 0, 0), are_waits_of(found, stage, plain)
   require is_way_round(other, stage, route)
@@ -127,7 +110,6 @@ proof fn bows_need_room(stage: Stage, route: [Size], plain: Round, found: [Wait]
       if spans(from, found[from].until_stop, stop) { other.stops[stop].bow <= found[from].spare }
     } by {
       until = found[from].until_stop
-      prove is_next_visit(plain.stops, from, until)
       same_visits(plain, other, from, until)
       no_wait_is_too_long(stage, other, from, until)
       if from < until {
@@ -171,6 +153,7 @@ proof fn is_kept_up_from(stage: Stage, round: Round, found: [Wait], from: Int, f
   }
 }
 
+// A bow that each wait has room for leaves her on time, and so keeps every plate up.
 proof fn room_is_enough(
   stage: Stage,
   route: [Size],
@@ -190,20 +173,17 @@ proof fn room_is_enough(
       and frames_between(full, from, found[from].until_stop)
         <= stage.plates[full.stops[from].plate].lasts
   } by {
-    prove is_next_visit(plain.stops, from, found[from].until_stop)
     only_the_bow_delays(stage, route, plain, full, bow, from)
     only_the_bow_delays(stage, route, plain, full, bow, found[from].until_stop)
     only_the_bow_delays(stage, route, plain, full, bow, route.size)
   }
 
-  prove is_never_late(stage, full, found)
   prove every plate in 0..stage.plates.size {
     every frame in 0..full.frames {
       is_kept_up(full.stops, plate, stage.plates[plate].lasts, frame)
         or is_kept_up(full.stops, plate, stage.plates[plate].lasts, frame + full.frames)
     }
   } by {
-    prove route.has(plate)
     if full.stops.find_where(stop => stop.plate == plate) is some(first) {
       is_kept_up_from(
         stage,
