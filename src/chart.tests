@@ -99,6 +99,19 @@ test "each row has a dot at each near disaster, and gives its closest call" (
   }
 }
 
+test "each row sinks as far as its own plate fades, on an axis that's a lap long" {
+  screen = Screen(picture.draw(trio()))
+  for plate, used in [48.0 / 60.0, 1.0, 49.0 / 70.0] {
+    its_row = screen.parent(screen.saying("P{plate}")[1])
+    heights = screen.corners(screen.one("opacity", "0.8", inside: its_row))[1..]
+      .map(corner => -corner.y / bar_height)
+    expect heights.max() == 1.0 and heights.all(height => height > 1.0 - used - 0.003)
+    expect heights.any(height => height < 1.0 - used + 0.003)
+  }
+
+  expect screen.frames == 52 and screen.saying("2.08 s").size == 1
+}
+
 test "a near disaster begins at 85% of a plate's time" {
   stage = samples.row([(0, 100, 1)])
   expect picture.draw(search.with_bow(stage, [0], 84)).count(`r="4.5"`) == 0

@@ -96,3 +96,37 @@ test "she bends low in her bow, and faces the pole to spin and the way that she 
 
   expect screen.value(screen.parent(trunk), 24) > 60.0
 }
+
+test "the chalk line follows her route" (sample: Sample) {
+  for act in [trio(), sample.endless(none)] {
+    screen = Screen(picture.draw(act))
+    corners = screen.corners(screen.one("stroke", "#ffe9c4"))
+    expect corners.size == act.show.round.stops.size
+    for i, stop in act.show.round.stops { expect is_near(corners[i], beside(screen, stop.plate)) }
+  }
+}
+
+test "she's painted over the poles behind her, and under those in front" (sample: Sample) {
+  act = sample.endless(0)
+  screen = Screen(picture.draw(act))
+  (feet, copies) = (screen.feet(), screen.all("href", "#performer"))
+  for plate in 0..act.show.stage.plates.size {
+    pole = screen.pole(plate)
+    for frame in 0..screen.frames {
+      [shown] =
+        copies.filter(each_copy => screen.is_shown(each_copy, frame)) else panic("one of her")
+      ahead = screen.at(feet, frame).y - screen.at(pole, frame).y
+      if ahead.abs() > 0.11 { expect (shown > pole) == (ahead > 0.0) }  // Each is rounded to 0.1.
+    }
+  }
+}
+
+test "she grows steadily as she runs toward the audience, up to the seam" {
+  var stage = samples.row([(0, 90, 1), (0, 90, 1)])
+  stage.plates[1].spot.y = 20_000
+  screen = Screen(picture.draw(search.with_bow(stage, [0, 1], 0)))
+  feet = screen.feet()
+  sizes = List.filled_by(43, frame => screen.at(feet, frame, y: 1.0).y - screen.at(feet, frame).y)
+  expect screen.frames == 42
+  for frame in 22..42 { expect 0.0 < sizes[frame + 1] - sizes[frame] < 0.03 }
+}

@@ -43,6 +43,11 @@ test "a loop runs for its exact frame count, and ends as it began" (sample: Samp
   }
 }
 
+test "a loop's heading says how its frames add up" {
+  expect draw(samples.trio())
+    .contains(">14 running + 11 spinning + 27 bowing = 52 frames (2.08 s)<")
+}
+
 test "a name is only ever text" {
   var stage = row([(0, 9, 1)])
   stage.plates[0].name = "<script>&"

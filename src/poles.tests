@@ -80,6 +80,21 @@ test "a drawn plate turns in every frame, and only slows until she spins it" (
   })
 }
 
+test "a pole sways against its plate's tilt, and less" {
+  screen = Screen(picture.draw(trio()))
+  sway = screen.parent(screen.one("stroke", "#f1d9a7", inside: screen.pole(1)))
+  tilt = screen.parent(screen.parent(screen.one("r", "32", inside: screen.pole(1))))
+  for frame in 0..=screen.frames {
+    expect (screen.value(sway, frame) + screen.value(tilt, frame) / 11.0).abs() < 0.06
+  }
+}
+
+test "the plates don't give the seam away by lining up there" {
+  screen = Screen(picture.draw(trio()))
+  turns = [0, 1, 2].map(plate => watch(screen, trio(), Size(plate))[0].turn)
+  expect turns[0] != turns[1] and turns[1] != turns[2] and turns[2] != turns[0]
+}
+
 test "a plate that's about to fall turns at less than half the rate of a fresh one" {
   sights = watch(Screen(picture.draw(trio())), trio(), 1)
   expect sights[11].used == 0.0 and sights[45].used == 1.0

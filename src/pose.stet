@@ -89,6 +89,13 @@ test "each action starts upright" {
   expect during(Beat { stop: 0, doing: each(film.Doing.all), elapsed: 0, length: 30 }) == Pose {}
 }
 
+test "each action of a loop is halfway back to upright in its last frame" {
+  last = Beat { stop: 0, doing: :running, elapsed: 29, length: 30 }
+  expect during(last) == running(last).eased(0.5)
+  expect during(Beat { ..last, doing: :spinning }) == spinning(last).eased(0.5)
+  expect during(Beat { ..last, doing: :bowing }) == bowing(last).eased(0.5)
+}
+
 test "she's bent low in the middle of a bow" {
   expect during(Beat { stop: 0, doing: :bowing, elapsed: 15, length: 30 }).lean > 60.0
 }

@@ -79,3 +79,8 @@ test "only the changes of what's shown are written" {
   expect svg.contains(`keyTimes="0;0.25;0.75" dur="0.16s"`)
   expect svg.contains(`values="none;inline;none"`)
 }
+
+test "a change keeps to its frame in an hour's film" {
+  svg = shown(List.filled_by(90_000, frame => frame == 45_001), "<path/>").xml()
+  expect svg.contains(`keyTimes="0;0.500011111;0.500022222" dur="3600.00s"`)
+}

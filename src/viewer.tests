@@ -85,6 +85,15 @@ pub fn Screen.number(self, node: Size, name: Str) -> F64 {
   numbers(attribute(@nodes[node].tag, name))[0]
 }
 
+// Returns the corners of a path that's made of straight lines.
+pub fn Screen.corners(self, path: Size) -> List<Pixel> {
+  attribute(@nodes[path].tag, "d")
+    .cut('V').0
+    .trim_chars(ascii_set("MZ"))
+    .split('L')
+    .map(corner => { Pixel { x: numbers(corner)[0], y: numbers(corner)[1] } })
+}
+
 // Returns the first number of a group's animation, such as its angle or its opacity.
 pub fn Screen.value(self, group: Size, frame: Int) -> F64 { @nodes[group].values[frame][0] }
 
