@@ -9,7 +9,7 @@
 1. In a loop that I'm given, no plate waits longer than it lasts, including across the seam.
 2. Travel, spinning and bows add up to the loop's exact frame count, and the picture runs for just that long.
 3. I'm never asked to run faster than my speed, or to spin a plate in less time than it needs.
-4. The bow is marked at the longest gap in the route.
+4. The bow is marked at the longest gap in the route. I take it there, for no longer than `--bow`.
 5. If no route is found I'm told so, and the plate that's shown falling really is the first to fall.
 6. The picture has no jump at the seam, and a plate's wobble only grows until I spin it again.
 

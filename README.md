@@ -27,18 +27,37 @@ It exits with 0 for a loop, 1 if no route was found, 2 for bad input and 3 if ou
 
 ## How sure it is
 
+The proofs begin with the stage as it was read, in whole frames and millimetres. They end with the
+timed route and a list of what she does in each frame, before any text or SVG is written. They cover
+the runs that finish, and don't say that a run can't panic.
+
 **Checked on every run, by a check that's proved** (src/show.stet):
 - In an accepted loop, no plate waits longer than it lasts, including across the seam.
 - In a failed attempt, the plate that's named does fall at that frame, and none falls earlier.
 
-**Proved** of each timed route:
-- Travel, spinning and bows add up to its exact frame count.
-- Each run has enough frames at her speed, and each spin has its plate's frames.
+If the check disagreed with the search, the program would panic before it wrote anything.
+
+**Proved:**
+- Travel, spinning and bows add up to the route's exact frame count (src/round.stet).
+- Each run has just the frames that it needs at her speed, and each spin has its plate's frames.
+- The gap is the route's longest (src/gaps.stet). A bow that fills it drops no plate. However she
+  timed the same route, a longer bow would drop one, and so would as long a bow at an earlier stop.
+- She bows in that gap and nowhere else, for all of it, or for the whole frames in `--bow` if that's
+  less. A failed attempt has no bow (src/search.stet).
+- The list of frames that's drawn has just a loop's frame count, or runs until 3 s after the fall.
+  Until any fall, each frame has her at the stop and the action that the route gives (src/film.stet).
+- The search is given the stage that was read, `--seed` and `--effort`. Once the output is written,
+  the exit code that's chosen is 0 for a loop and 1 for a failed attempt (src/main.stet).
 
 **Only tested:**
-- Reading the stage file, and that the cue sheet and the picture match the timed route. That covers
-  the picture's length, its seam and its growing wobbles.
-- That the bow is at the route's longest gap, against a frame-by-frame model.
+- Reading the stage file, including which way each time is rounded, and that `--out` spares it.
+- The cue sheet's words and tables, against a frame-by-frame model (src/model.tests).
+- The picture. Tests play the finished SVG a frame at a time (src/viewer.tests), on stages of up to
+  four plates, and compare it with that model. That covers its length and its seam, where she stands
+  and runs, the star and the chart's band at the gap, wobbles that grow as plates slow, the near
+  disasters, and which plate falls and when. No test uses a browser, or judges how it looks.
 - That the search finds a route. On stages of up to four plates it's compared with a complete
   search, as is its answer that every order drops a plate. It needn't find the longest bow that any
-  route allows.
+  route allows. That the best attempt is the least late is tested on one stage.
+- The built program, on stages of up to 108 plates. test/by_the_clock.py checks its cue sheet in
+  exact seconds and metres, and the length of its loops' pictures.
