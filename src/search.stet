@@ -4,7 +4,7 @@ import ./anneal { Attempt, Route }
 import ./explore
 import ./frames { Frames }
 import ./gaps
-import ./round { Bow, Round, schedule }
+import ./round { Bow, Round, is_brisk, schedule }
 import ./show { Show }
 import ./stage { Stage }
 
@@ -38,6 +38,8 @@ pub type Act { pub readonly show: Show, pub readonly verdict: Verdict }
       stop.bow <= if i == gap.after { gap.frames } else { 0 }
     }
   }
+  // She loses no time to a slow run.
+  claim is_brisk(@show.round, @show.stage)
   // A failed attempt loses no time to a bow.
   claim if @show.fall is not none {
     every stop in @show.round.stops { stop.bow == 0 }
