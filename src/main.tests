@@ -50,6 +50,13 @@ test "never overwrites the stage, and says when the picture can't be saved" with
   })
 }
 
+test "never overwrites a stage that comes in through a pipe" with scenarios {
+  with_tool(() => {
+    expect run_command("- -o duo", input: duo).exit_code == 2
+    expect read_file("duo") == duo
+  })
+}
+
 test "a shorter bow leaves the gap as it was, and shortens the loop" with scenarios {
   with_tool(() => {
     expect run_command("duo -o duo.svg --bow 0.5s").stdout.lines()[1..3] == [
