@@ -57,6 +57,21 @@ test "never overwrites a stage that comes in through a pipe" with scenarios {
   })
 }
 
+test "--out replaces a file just if it isn't a stage, wherever the input came from" with scenarios {
+  stages = [duo, "\u{feff}# Last year's\r\nplate Solo at 0 0 lasts 4 spin 1\r\nspeed 1"]
+  before = each(stages[0], stages[1], "", "<svg/>", "speed is everything")
+  (source, input) = each(("duo", ""), ("-", duo), ("-", duo.replace("speed 2", "speed 3")))
+  with_tool(() => {
+    write_file("kept", before)
+    result = run_command("{source} -o kept", input: input)
+    if stages.has(before) {
+      expect result.exit_code == 2 and read_file("kept") == before
+    } else {
+      expect result.exit_code == 0 and read_file("kept")?.starts_with("<svg xmlns") == true
+    }
+  })
+}
+
 test "a shorter bow leaves the gap as it was, and shortens the loop" with scenarios {
   with_tool(() => {
     expect run_command("duo -o duo.svg --bow 0.5s").stdout.lines()[1..3] == [
