@@ -50,7 +50,7 @@ If the check disagreed with the search, the program would panic before it wrote 
   the exit code that's chosen is 0 for a loop and 1 for a failed attempt (src/main.stet).
 
 **Only tested:**
-- Reading the stage file, including which way each time is rounded, and that `--out` spares it.
+- Reading the stage file, including which way each time is rounded, and that `--out` spares stages.
 - The cue sheet's words and tables, against a frame-by-frame model (src/model.tests).
 - The picture. Tests play the finished SVG a frame at a time (src/viewer.tests), on stages of up to
   four plates, and compare it with that model. That covers its length and its seam, where she stands

@@ -27,22 +27,8 @@ type Failure { exit_code: u8, message: Text }
 fn bad_input(take message: Text) -> Failure { Failure { exit_code: 2, message } }
 fn lost_output(take message: Text) -> Failure { Failure { exit_code: 3, message } }
 
-// Returns the file behind standard input, if the stage comes in as `plates - < FILE`.
-fn redirection(file: cli.FileOrDash) -> io.File? {
-  if file.path() is not none { return none }
-  io.open_stdin() catch e { fail bad_input("{e}") }
-}
-
-fn read_bytes(file: cli.FileOrDash, redirected: io.File?) -> List<u8> {
-  if redirected is some(opened) {
-    opened.read_all()
-  } else {
-    io.reader_or_stdin(file.path()).read_all()
-  }
-}
-
-fn read_stage(file: cli.FileOrDash, redirected: io.File?) -> Stage {
-  bytes = read_bytes(file, redirected) catch e { fail bad_input("{e}") }
+fn read_stage(file: cli.FileOrDash) -> Stage {
+  bytes = io.reader_or_stdin(file.path()).read_all() catch e { fail bad_input("{e}") }
   text = bytes.utf8() else fail bad_input("{file.text()}: it isn't UTF-8 text")
   stage_file.parse(text) catch mistake { fail bad_input("{file.text()}: {mistake.message()}") }
 }
@@ -55,19 +41,21 @@ fn write(act: search.Act, out: cli.File?) {
   if out is none { io.print_error(sheet.trim_end()) } else { io.write_stdout(sheet) }
 }
 
-fn overwrites_stage(options: Options, redirected: io.File?) -> Bool {
-  out = options.out else return false
-  if redirected is some(opened) {
-    return io.stat(out.path()) is some(existing) and existing.is_same_file(opened.stat())
-  }
+// This goes by what the file holds, since a pipe hides which file the input came from.
+fn overwrites_stage(out: cli.File?) -> Bool {
+  file = out else return false
+  existing = io.stat(file.path()) else return false
+  if existing.kind is not :file or existing.size == 0 { return false }
 
-  options.stage.path() is some(input) and io.is_same_file(input, out.path())
+  text = io.read(file.path()).into_text() else return false
+  _ = stage_file.parse(text) catch _ { return false }
+  true
 }
 
 fn run(options: Options) -> u8 {
   // The search gets the stage that was read, and the options that were given.
   claim before search.plan(planned, settings) {
-    (any read_stage(_, _) returned given { identical(given, planned) })
+    (any read_stage(_) returned given { identical(given, planned) })
       and settings.seed == options.seed
       and settings.effort == options.effort
   }
@@ -84,10 +72,9 @@ fn run(options: Options) -> u8 {
     }
   }
 
-  redirected = redirection(options.stage)
-  stage = read_stage(options.stage, redirected)
-  overwrites = overwrites_stage(options, redirected) catch e { fail lost_output("{e}") }
-  if overwrites { fail bad_input("--out would overwrite the stage") }
+  stage = read_stage(options.stage)
+  overwrites = overwrites_stage(options.out) catch e { fail lost_output("{e}") }
+  if overwrites { fail bad_input("--out would overwrite a stage") }
 
   bow_limit = options.bow.map(time => frames.within(time.ms()))
   act = search.plan(stage, search.Settings {

@@ -44,7 +44,7 @@ test "saves the picture and prints the cue sheet" with scenarios {
 
 test "never overwrites the stage, and says when the picture can't be saved" with scenarios {
   with_tool(() => {
-    expect run_command("duo --out ./duo") == refusal("--out would overwrite the stage")
+    expect run_command("duo --out ./duo") == refusal("--out would overwrite a stage")
     expect read_file("duo") == duo
     expect run_command("duo -o nowhere/duo.svg").exit_code == 3
   })

@@ -6,14 +6,18 @@ printf 'speed 2\nplate Solo at 0 0 lasts 4 spin 1\n' > solo
 "$PROGRAM" solo -o solo.svg | grep -q 'endless round of 1 stop'
 "$PROGRAM" --help | grep -q usage
 
-# The stage is safe from --out even when it comes in by a redirection.
+# The stage is safe from --out, however it comes in.
 cp solo kept
-code=0
-"$PROGRAM" - -o solo < solo 2> refusal || code=$?
-test "$code" = 2
-grep -qx 'plates: --out would overwrite the stage' refusal
-cmp solo kept
+ln -s solo link
+for command in '"$PROGRAM" - -o solo < solo' '"$PROGRAM" - -o solo <> solo' \
+  'cat solo | "$PROGRAM" - -o solo' '"$PROGRAM" solo -o link'; do
+  code=0
+  sh -c "$command" 2> refusal || code=$?
+  test "$code" = 2
+  grep -qx 'plates: --out would overwrite a stage' refusal
+  cmp solo kept
+done
 
-# Any other file may be replaced.
-"$PROGRAM" - -o kept < solo > /dev/null
-cmp solo.svg kept
+# A file that isn't a stage may be replaced.
+"$PROGRAM" - -o refusal < solo > /dev/null
+cmp solo.svg refusal
