@@ -41,6 +41,12 @@ test "refuses what's missing, repeated or unprintable" {
   expect with_plate("A\u{1b} at 0 0 lasts 1 spin 1") fails Mistake { line: 2, problem: :bad_name }
 }
 
+test "refuses two plates on one line" {
+  expect with_plate(
+    "Weak at 0 0 lasts 1 spin 1 plate Strong at 9 0 lasts 30 spin 1"
+  ) fails Mistake { line: 2, .. }
+}
+
 test "a damaged file is read or refused, and never panics" (position: u8, byte: u8) {
   var bytes = copy "speed 3.5 # fast\nplate Old Blue at -1.5 2 lasts 12 spin 0.8\n".bytes
   bytes[Int(position) % bytes.size] = byte
