@@ -47,6 +47,19 @@ test "refuses two plates on one line" {
   ) fails Mistake { line: 2, .. }
 }
 
+test "no plate goes missing from a stage that's read, whatever comes between its lines" {
+  breaks = ["\n", "\r\n", "\r"]
+  between = each("", " ", "\t", "; ", ", and ", "\u{2028}", "\n", "\r\n", "\r")
+  comment = if breaks.has(between) { each("", " # heavy") } else { "" }
+  first = "plate {each("A", "Old Blue", "2 at 3")} at 0 0 lasts 1 spin 1{comment}"
+  stage = parse("speed 1\n{first}{between}plate B at 9 0 lasts 30 spin 1") catch _ {
+    expect not breaks.has(between)
+    return
+  }
+
+  expect stage.plates.map(plate => plate.lasts) == [25, 750]
+}
+
 test "a damaged file is read or refused, and never panics" (position: u8, byte: u8) {
   var bytes = copy "speed 3.5 # fast\nplate Old Blue at -1.5 2 lasts 12 spin 0.8\n".bytes
   bytes[Int(position) % bytes.size] = byte
