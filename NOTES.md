@@ -25,4 +25,5 @@
 - The chart's playhead is the one part of a loop that jumps back at the seam.
 - The same stage and options always give the same output.
 - Numbers have up to three decimals. Times are up to an hour, positions within 1,000 m and the speed up to 1,000 m/s. Names must differ by more than their case.
+- A line ends with LF, CR LF or CR. A name can't hold `lasts … spin`, since that's two plates on one line.
 - `--out` never replaces a file that reads as a stage, whether or not it's the input. Nor does it replace one that it may not read.

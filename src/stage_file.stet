@@ -11,6 +11,7 @@ pub table Problem | message: Str {
   bad_speed       | "the speed must be from 0.001 to 1000 metres a second, with up to three decimals"
   bad_position    | "a position must be from -1000 to 1000 metres, with up to three decimals"
   bad_time        | "a time must be from 0.001 to 3600 seconds, with up to three decimals"
+  joined_plates   | "each plate needs a line of its own"
   bad_name        | "a name can't hold control characters"
   repeated_name   | "another plate already has this name"
   repeated_speed  | "the speed was already given"
@@ -45,10 +46,17 @@ fn read_time(word: Str) -> Millis {
   Millis.of(number) else fail Problem.bad_time
 }
 
+fn has_times(words: [Str]) -> Bool {
+  any i in 0..words.size { words[i..] is ["lasts", _, "spin", ..] }
+}
+
 // Reads the words after `plate`. The name is all that comes before the last seven.
 fn read_plate(words: [Str]) -> Plate {
   [_, .., "at", x, y, "lasts", lasts, "spin", spin] = words else fail Problem.unknown_line
-  name = words[..words.size - 7].join(" ")
+  name_words = words[..words.size - 7]
+  if has_times(name_words) { fail Problem.joined_plates }
+
+  name = name_words.join(" ")
   if name.chars.any(c => c.is_unsafe_to_print()) { fail Problem.bad_name }
 
   Plate {
@@ -83,7 +91,7 @@ fn Draft.read_line(edit self, line: Str) {
 
 pub fn parse(text: Str) -> Stage {
   var draft = Draft {}
-  for index, line in text.trim_prefix("\u{feff}").lines() {
+  for index, line in text.replace("\r\n", "\n").replace("\r", "\n").lines() {
     draft.read_line(line) catch problem { fail Mistake { line: index + 1, problem } }
   }
 

@@ -44,7 +44,7 @@ test "refuses what's missing, repeated or unprintable" {
 test "refuses two plates on one line" {
   expect with_plate(
     "Weak at 0 0 lasts 1 spin 1 plate Strong at 9 0 lasts 30 spin 1"
-  ) fails Mistake { line: 2, .. }
+  ) fails Mistake { line: 2, problem: :joined_plates }
 }
 
 test "no plate goes missing from a stage that's read, whatever comes between its lines" {
