@@ -21,3 +21,8 @@ done
 # A file that isn't a stage may be replaced.
 "$PROGRAM" - -o refusal < solo > /dev/null
 cmp solo.svg refusal
+
+# A cue sheet that can't be written is lost output.
+code=0
+"$PROGRAM" solo > /dev/null 2> /dev/full || code=$?
+test "$code" = 3
