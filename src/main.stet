@@ -35,6 +35,12 @@ fn read_stage(file: cli.FileOrDash) -> Stage {
 
 // The cue sheet goes to standard error if the picture needs standard output.
 fn write(act: search.Act, out: cli.File?) {
+  // It succeeds only if both the picture and the cue sheet were accepted.
+  claim if succeeds {
+    (io.save_or_print returned _)
+      and ((io.write_stdout returned _) or (Stderr.write returned :done))
+  }
+
   svg = picture.draw(act)
   io.save_or_print(out?.path(), add => add(svg))
   sheet = cues.sheet(act)
