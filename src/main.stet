@@ -44,7 +44,11 @@ fn write(act: search.Act, out: cli.File?) {
   svg = picture.draw(act)
   io.save_or_print(out?.path(), add => add(svg))
   sheet = cues.sheet(act)
-  if out is none { io.print_error(sheet.trim_end()) } else { io.write_stdout(sheet) }
+  if out is not none {
+    io.write_stdout(sheet)
+  } else if Stderr.write(sheet) is :failed(reason) {
+    fail io.Error { path: "standard error", reason }
+  }
 }
 
 // This goes by what the file holds, since a pipe hides which file the input came from.
