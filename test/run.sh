@@ -26,3 +26,10 @@ cmp solo.svg refusal
 code=0
 "$PROGRAM" solo > /dev/null 2> /dev/full || code=$?
 test "$code" = 3
+
+# However standard output is asked for, it gets the picture alone, and the cue sheet isn't lost.
+for option in '' '-o /dev/stdout' '-o /dev/fd/1'; do
+  "$PROGRAM" solo $option > printed.svg 2> sheet
+  cmp solo.svg printed.svg
+  grep -q 'endless round of 1 stop' sheet
+done
