@@ -33,6 +33,9 @@ fn read_stage(file: cli.FileOrDash) -> Stage {
   stage_file.parse(text) catch mistake { fail bad_input("{file.text()}: {mistake.message()}") }
 }
 
+// These are the cases in which io.save_or_print prints.
+fn is_stdout(out: cli.File?) -> Bool { out?.text() is none | some("/dev/stdout" | "/dev/fd/1") }
+
 // The cue sheet goes to standard error if the picture needs standard output.
 fn write(act: search.Act, out: cli.File?) {
   // It succeeds only if both the picture and the cue sheet were accepted.
@@ -44,7 +47,7 @@ fn write(act: search.Act, out: cli.File?) {
   svg = picture.draw(act)
   io.save_or_print(out?.path(), add => add(svg))
   sheet = cues.sheet(act)
-  if out is not none {
+  if not is_stdout(out) {
     io.write_stdout(sheet)
   } else if Stderr.write(sheet) is :failed(reason) {
     fail io.Error { path: "standard error", reason }
