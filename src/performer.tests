@@ -130,3 +130,11 @@ test "she grows steadily as she runs toward the audience, up to the seam" {
   expect screen.frames == 42
   for frame in 22..42 { expect 0.0 < sizes[frame + 1] - sizes[frame] < 0.03 }
 }
+
+test "her head stays in the picture when she bows at the front left" {
+  var stage = samples.row([(0, 90, 1), (8, 90, 1)])
+  stage.plates[1].spot.y = 3000
+  screen = Screen(picture.draw(search.with_bow(stage, [0, 1], none)))
+  head = screen.one("r", "9.5")
+  for frame in 0..screen.frames { expect screen.at(head, frame, y: -44.0).x > 0.0 }
+}
