@@ -1,6 +1,7 @@
 import html
 import ./samples { Sample, row }
 import ./stage { Spot, Stage }
+import ./viewer { Screen }
 
 fn planned(stage: Stage) -> Act { search.plan(stage, search.Settings { changes: 10 }) }
 
@@ -88,4 +89,33 @@ test "a failed attempt says so, and breaks one plate after it falls" (sample: Sa
   expect svg.contains(">No route found<") and svg.contains("P{fall.plate} falls at")
   pole = poles.draw(Film(act.show), fall.plate, View(act.show.stage).place(Spot { x: 0, y: 0 }))
   expect pole.text().contains("CRASH!")
+}
+
+// Returns a sample's loop, spread out to fill the floor, and with this name on every plate.
+fn spread_out(sample: Sample, name: Str) -> Act {
+  var stage = sample.endless(none).show.stage
+  stage.speed *= 10
+  for edit plate in stage.plates {
+    plate.spot = Spot { x: plate.spot.x * 10, y: plate.spot.y * 10 }
+    plate.name = name
+  }
+
+  search.with_bow(stage, sample.route(), none)
+}
+
+test "she stays in the picture, from her plume to her hands" (sample: Sample) {
+  screen = Screen(draw(spread_out(sample, "P")))
+  plume = screen.one("d", "M-5 -54Q")
+  hands = screen.all("r", "3.4")
+  for frame in 0..screen.frames {
+    tips = [screen.at(plume, frame, x: -22.0, y: -69.0), screen.at(plume, frame, x: 10.0, y: -54.0)]
+    for tip in tips + hands.map(hand => screen.at(hand, frame, y: 16.0)) {
+      expect 0.0 <= tip.x <= 960.0
+    }
+  }
+}
+
+test "no words run off the picture" (sample: Sample) {
+  name = each("P", "Great Grandmother's Willow Pattern", "おばあさんの青い柳模様の大きな皿")
+  expect Screen(draw(spread_out(sample, name))).cut_words() == []
 }

@@ -1,6 +1,7 @@
 // Plays a finished SVG as a browser would, so that tests can look at what's on the screen in each
 // frame. It reads only the text, and uses none of the program's drawing code.
 import html
+import unicode
 
 pub data Pixel { x: F64, y: F64 }
 
@@ -136,6 +137,37 @@ pub fn Screen.is_shown(self, node: Size, frame: Int) -> Bool {
     latest = times.split(';').filter(time => numbers(time)[0] <= now).size - 1
     attribute(tag, "values").split(';').get(latest) == "inline"
   })
+}
+
+// Returns an attribute that an element has, or else inherits.
+fn Screen.style(self, node: Size, name: Str) -> Str? {
+  @lineage(node).filter_map(outer => @nodes[outer].tag.get(name)).first()
+}
+
+// Returns the two ends of some words, taking a letter to be half as wide as the font is high.
+fn Screen.ends(self, text: Size, frame: Int) -> List<Pixel> {
+  size = numbers(@style(text, "font-size") else panic("no font size"))[0]
+  width = F64(unicode.display_width(@nodes[text].text)) * size / 2.0
+  start = numbers(@nodes[text].tag.get("x") else "0")[0] - match @style(text, "text-anchor") {
+    some("middle") => width / 2.0
+    some("end") => width
+    else => 0.0
+  }
+
+  [@at(text, frame, x: start), @at(text, frame, x: start + width)]
+}
+
+// Returns the words that run off a side of the picture.
+pub fn Screen.cut_words(self) -> List<Text> {
+  width = numbers(attribute(@nodes[0].tag, "viewbox"))[2]
+  var cut = List<Text>()
+  for i, node in @nodes {
+    if node.tag.name == "text" and @ends(i, 0).any(end => not (0.0 <= end.x <= width)) {
+      cut.push(node.text)
+    }
+  }
+
+  cut
 }
 
 // The parts of this program's picture that several tests look for.
