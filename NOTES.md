@@ -17,6 +17,7 @@
 - Times are rounded against her: how long a plate lasts goes down to a whole frame, and each spin and each run goes up. "Every order of visits drops a plate" is about those rounded times.
 - She runs in straight lines at a steady speed, and poles don't get in her way. Two poles may share a spot.
 - She bows at one stop in each lap, just after a spin. Of two equally long gaps, the earlier is marked.
+- She bows to the left, except near the picture's left edge, where she and the star's words turn to the right. A long name moves inward from an edge, and the chart cuts it to 15 columns.
 - The chart's band covers the bow that she takes, and its label gives the whole gap. With `--bow 0s` the band is a line.
 - Among routes that work, the search prefers a longer gap, but an extra stop has to add more than 0.32 s to it. `--bow` doesn't change the route.
 - She never spins the same plate twice running, unless it's the only one.

@@ -44,9 +44,7 @@ fn outline(film: Film, fades: [F64]) -> Text {
   path + "V0Z"
 }
 
-fn label(name: Str) -> Text {
-  if unicode.grapheme_count(name) <= 15 { name } else { "{unicode.first_graphemes(name, 14)}…" }
-}
+fn label(name: Str) -> Text { unicode.truncate(name, 15) }
 
 fn row(film: Film, plate: Size) -> Html {
   fades = film.fades(plate)

@@ -16,6 +16,11 @@ fn place_at(film: Film, view: View, stop: Size) -> Place {
   Place { ..pole, point: Point { x: pole.point.x - 26.0 * pole.size, y: pole.point.y + 1.0 } }
 }
 
+// She bows to the left, away from the pole, if there's room there for her and the star's words.
+fn bow_facing(place: Place) -> F64 {
+  if place.room_to_left() >= 140.0 { -1.0 } else { 1.0 }
+}
+
 fn mix(from: F64, to: F64, share: F64) -> F64 { from + (to - from) * share }
 
 fn stance(film: Film, view: View, beat: Beat, before: Stance?) -> Stance {
@@ -23,7 +28,7 @@ fn stance(film: Film, view: View, beat: Beat, before: Stance?) -> Stance {
   held = pose.during(beat)
   match beat.doing {
     :spinning => Stance { place: here, facing: 1.0, pose: held }
-    :bowing => Stance { place: here, facing: -1.0, pose: held }
+    :bowing => Stance { place: here, facing: bow_facing(here), pose: held }
     :aghast => Stance {
       place: before?.place else here,
       facing: before?.facing else 1.0,
@@ -114,12 +119,15 @@ pub fn bow_mark(film: Film, view: View, gap: Bow) -> Html {
   if gap.frames == 0 { return "" }
 
   place = place_at(film, view, gap.after)
+
+  // The words go on the side that she bows to. On the right, they have to clear the pole.
+  (cheer_x, label_x) = if bow_facing(place) < 0.0 { (-36, -80) } else { (92, 100) }
   cheer: Html = """
-    <text x="-36" y="-128" font-size="19" font-style="italic" fill="#ffe29a" text-anchor="middle">Brava!</text>
+    <text x="{cheer_x}" y="-128" font-size="19" font-style="italic" fill="#ffe29a" text-anchor="middle">Brava!</text>
     """
   place.draw("""
     <path transform="scale(1.25 0.45)" d="M0 -26L7 -9L25 -8L11 4L15 21L0 12L-15 21L-11 4L-25 -8L-7 -9Z" fill="#ffd23f"/>
-    <text x="-34" y="4" font-size="12" font-style="italic" fill="#ffd23f" text-anchor="end">{frames.seconds(gap.frames)} s to bow</text>
+    <text x="{label_x}" y="4" font-size="12" font-style="italic" fill="#ffd23f" text-anchor="middle">{frames.seconds(gap.frames)} s to bow</text>
     {smil.shown(film.beats.map(beat => beat.doing is :bowing), cheer)}
     """)
 }

@@ -1,5 +1,6 @@
 // Draws a pole and its wobbling plate.
 import markup
+import unicode
 import ./crash
 import ./film { Film, Wobble, wobbles }
 import ./smil { Point, number }
@@ -48,6 +49,16 @@ fn alarm(height: F64) -> Html {
     """
 }
 
+// A name is centered under its pole, unless it would then run off the picture. The viewer chooses
+// the font, so its width is a generous guess.
+fn name_tag(name: Str, place: Place) -> Html {
+  half_width = F64(unicode.display_width(name)) * 3.7
+  shift = max(half_width - place.room_to_left(), 0.0) - max(half_width - place.room_to_right(), 0.0)
+  """
+    <text x="{number(shift)}" y="23" font-size="13" fill="#fff3dc" text-anchor="middle">{name}</text>
+    """
+}
+
 pub fn draw(film: Film, plate: Size, place: Place) -> Html {
   fades = film.fades(plate)
 
@@ -78,6 +89,6 @@ pub fn draw(film: Film, plate: Size, place: Place) -> Html {
     <ellipse cy="2" rx="22" ry="6" fill="#000" opacity="0.25"/>
     {swaying}
     <path d="M-13 1Q0 7 13 1L3 -13H-3Z" fill="{color(plate)}"/>
-    <text y="23" font-size="13" fill="#fff3dc" text-anchor="middle">{film.show.stage.plates[plate].name}</text>
+    {name_tag(film.show.stage.plates[plate].name, place)}
     """)
 }

@@ -41,6 +41,10 @@ pub fn Place.draw(self, content: Html) -> Html {
   "<g transform=\"{at}\">{content}</g>\n"
 }
 
+// These give the distance to each side of the picture, in the units of what's drawn here.
+pub fn Place.room_to_left(self) -> F64 { @point.x / @size }
+pub fn Place.room_to_right(self) -> F64 { (F64(width) - @point.x) / @size }
+
 pub fn View.place(self, spot: Spot) -> Place {
   back = (F64(spot.y) - @center.y) * @pixels.y
   nearness = 1.0 - back / 650.0
