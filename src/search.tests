@@ -1,5 +1,6 @@
 import ./model
 import ./samples { Sample, row }
+import ./stage_file
 
 const quick = Settings { changes: 300 }
 
@@ -85,4 +86,27 @@ test "a limit shortens the bow, and changes neither the route nor the gap" (
   expect limited.route() == free.route() and limited.verdict == free.verdict
   expect limited.show.round.stops.map(stop => stop.bow)
     == free.show.round.stops.map(stop => min(stop.bow, limit))
+}
+
+// Annealing often misses this stage's routes. One has 24 stops, and takes under a minute.
+fn tight_with_one_lasting(seconds: Int) -> Stage {
+  text = """
+    speed 2
+    plate P0 at 2.0 4.0 lasts 62.98 spin 2
+    plate P1 at 1.1 4.8 lasts 35.70 spin 1
+    plate P2 at 7.3 1.7 lasts 17.66 spin 0.1
+    plate P3 at 0.8 2.4 lasts 16.62 spin 2
+    plate P4 at 1.9 3.1 lasts 14.92 spin 0.5
+    plate P5 at 3.2 2.5 lasts {seconds} spin 2
+    plate P6 at 2.6 4.1 lasts 13.11 spin 0.5
+    plate P7 at 0.3 4.3 lasts 13.60 spin 0.5
+    plate P8 at 1.0 4.0 lasts 55.85 spin 1
+    """
+  stage_file.parse(text) catch mistake { panic("{mistake.message()}") }
+}
+
+test "a plate that lasts an hour doesn't make the loop an hour long" {
+  set_time_limit(120s)
+  act = plan(tight_with_one_lasting(3600))
+  expect act.show.fall is none and act.route().size <= 100
 }
