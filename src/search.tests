@@ -110,3 +110,14 @@ test "a plate that lasts an hour doesn't make the loop an hour long" {
   act = plan(tight_with_one_lasting(3600))
   expect act.show.fall is none and act.route().size <= 100
 }
+
+type Lasting = Int where 60 <= it <= 3600
+
+test "a route stays short, whichever search finds it and however long a plate lasts" (
+  seconds: Lasting,
+  seed: u8,
+) {
+  set_time_limit(120s)
+  act = plan(tight_with_one_lasting(seconds), Settings { seed, changes: 1500 })
+  expect act.route().size <= 100
+}
