@@ -56,13 +56,18 @@ fn changed(route: [Size], plate_count: Size, heat: Heat, edit rng: random.Rng) -
     else => next = route[high..] + route[low..high] + route[..low]
   }
 
+  tidied(next, plate_count)
+}
+
+// Returns none if the route leaves a plate out.
+fn tidied(take route: Route, plate_count: Size) -> Route? {
   // She never spins the same plate twice running, even across the seam.
-  next.dedup()
-  if next.size > 1 and next[0] == next[next.size - 1] { _ = next.pop() }
+  route.dedup()
+  if route.size > 1 and route[0] == route[route.size - 1] { _ = route.pop() }
 
   var is_visited = List.filled(plate_count, false)
-  for plate in next { is_visited[plate] = true }
-  if is_visited.has(false) { none } else { next }
+  for plate in route { is_visited[plate] = true }
+  if is_visited.has(false) { none } else { route }
 }
 
 // How much harm a change may do at first, as a share of an average stop's frames. A hot run soon
@@ -90,6 +95,29 @@ pub fn improve(
     temperature = first_temperature * 0.02.pow(F64(step) / F64(changes))
     harm = next.score.energy() - current.score.energy()
     if harm <= 0.0 or rng.float() < (-harm / temperature).exp() { current = next }
+  }
+
+  best
+}
+
+// Trimming gives up after this many cuts in a row that don't help, or fewer on a short route.
+const most_failed_cuts = 40_000
+
+// Cuts random stretches out of a route, for as long as that improves it. Annealing can't be left to
+// shorten a very long route. A cut saves so many stops that it would accept being late, and there
+// may be no way back from there.
+pub fn trim(stage: Stage, take start: Attempt, edit rng: random.Rng) -> Attempt {
+  var best = start, failures = 0
+  while failures < min(best.route.size.pow(2), most_failed_cuts) {
+    failures += 1
+    (a, b) = (rng.below(best.route.size), rng.below(best.route.size))
+    route =
+      tidied(best.route[..min(a, b)] + best.route[max(a, b)..], stage.plates.size) else continue
+    next = attempt(stage, route)
+    if next.score < best.score {
+      best = next
+      failures = 0
+    }
   }
 
   best

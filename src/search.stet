@@ -110,7 +110,8 @@ pub fn plan(stage: Stage, settings: Settings = Settings {}) -> Act {
   var best = best_from_tours(stage, settings, edit rng)
   if best.score.lateness > 0 {
     match explore.search(stage, settings.budget * settings.effort) {
-      :found(route) => best = anneal.attempt(stage, route)
+      // It puts off a plate that isn't urgent, so its lap may be as long as any plate lasts.
+      :found(route) => best = anneal.trim(stage, anneal.attempt(stage, route), edit rng)
       :impossible => if_late = :impossible
       :gave_up => {}
     }
