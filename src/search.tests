@@ -50,6 +50,17 @@ test "more effort takes a search further" {
   expect plan(stage, Settings { ..brief, effort: 100 }).verdict is :impossible
 }
 
+test "more effort anneals from more starts" {
+  stage = row([(-4, 60, 1), (0, 9, 1), (4, 60, 1), (3, 60, 3), (-3, 60, 2)])
+  var scores = List<anneal.Score>()
+  for effort in [1, 100] {
+    var rng = random.new(1)
+    scores.push(best_from_tours(stage, Settings { changes: 3, effort }, edit rng).score)
+  }
+
+  expect scores[1] < scores[0]
+}
+
 test "she never spins a plate twice running, even across the seam" (sample: Sample) {
   route = plan(sample.stage(), Settings { seed: sample.seed, changes: 10 }).route()
   expect route.size == 1 or every i, plate in route { plate != route[(i + 1) % route.size] }
