@@ -73,6 +73,11 @@ fn run(options: Options) -> u8 {
       and settings.effort == options.effort
   }
 
+  // What's written is the act that the search planned.
+  claim before write(written, _) {
+    any search.plan(_, _) returned found { identical(found, written) }
+  }
+
   // Her bow is as long as the gap and --bow allow, to the frame.
   claim before write(written, _) {
     search.bows_up_to(written, options.bow.map(time => frames.within(time.ms())))
