@@ -3,7 +3,10 @@
 ## Open questions about the spec
 - **When does a plate's wait end?** We count from the end of one spin until she takes hold of the pole again, so a plate can't fall while she is spinning it. A wait of exactly as long as the plate lasts is allowed.
 - **Does she take the bow, or is it only marked?** The spec counts bows in the loop's frames, so she takes it, and it fills the longest gap unless `--bow` limits it.
-- **What is the "best" attempt?** We take the route that the search saw with the least total lateness in one lap.
+- **What is the "best" attempt?** We take the route that the search saw with the least total lateness in one lap. That favors short laps, and its first plate may fall sooner than another route's would.
+- **Is it enough to time the act in whole frames?** Rounding against her can refuse a stage that works by the clock. Two plates 2 m apart, with `speed 2` and `lasts 2.5 spin 0.5`, just work, but she's told that every order of visits drops a plate. A finer clock would accept more, but her cues would no longer fall on frames.
+- **How hard should the search try?** It may miss a route when several weak plates need visiting between the strong ones. On stages built around such a route, with 10% to spare, it missed 3 of 36 with 12 plates and 15 of 36 with 20, and with 25% to spare it missed none. It says that there may be a route. Trying longer would slow every run.
+- **Should a bow have a limit by default?** It fills the gap, so plates that last an hour make an hour's picture, of 245 MB for 100 plates. `--bow` shortens it.
 
 ## Rules that must always hold
 1. In a loop that I'm given, no plate waits longer than it lasts, including across the seam.

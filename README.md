@@ -18,10 +18,13 @@ The picture runs at 25 frames a second. Wobbles grow as plates slow, and a red g
 disaster. A star on the floor marks the longest gap, which she fills with bows unless `--bow` limits
 them. A chart below the stage shows each plate's spin and its closest call.
 
+Each time is rounded to a whole frame, against her. So a loop also works by the clock, but a stage
+that only just works by the clock may have no route in frames.
+
 The search anneals, and if that fails it tries every order of visits for a while. So it may miss a
-route on a large, tight stage, where `--effort 10` or another `--seed` can help. It takes under a
-second for 7 plates, 4 seconds for 108 and a minute for 300. The SVG has about 25 bytes for each
-plate in each frame.
+route on a tight stage, even one of 8 or 9 plates, where `--effort 10` or another `--seed` can help.
+It takes under a second for 7 plates, 4 seconds for 108 and a minute for 300. The SVG has about 25
+bytes for each plate in each frame.
 
 It exits with 0 for a loop, 1 if no route was found, 2 for bad input and 3 if output was lost.
 
@@ -46,8 +49,9 @@ If the check disagreed with the search, the program would panic before it wrote 
   less. A failed attempt has no bow (src/search.stet).
 - The list of frames that's drawn has just a loop's frame count, or runs until 3 s after the fall.
   Until any fall, each frame has her at the stop and the action that the route gives (src/film.stet).
-- The search is given the stage that was read, `--seed` and `--effort`. Once the output is written,
-  the exit code that's chosen is 0 for a loop and 1 for a failed attempt (src/main.stet).
+- The search is given the stage that was read, `--seed` and `--effort`, and its act is the one that's
+  passed on to be written. The exit code that's chosen is 0 for a loop and 1 for a failed attempt,
+  and only once two writes have succeeded (src/main.stet). What they hold is only tested.
 
 **Only tested:**
 - Reading the stage file, including which way each time is rounded, and that `--out` spares stages.
@@ -55,9 +59,11 @@ If the check disagreed with the search, the program would panic before it wrote 
 - The picture. Tests play the finished SVG a frame at a time (src/viewer.tests), on stages of up to
   four plates, and compare it with that model. That covers its length and its seam, where she stands
   and runs, the star and the chart's band at the gap, wobbles that grow as plates slow, the near
-  disasters, and which plate falls and when. No test uses a browser, or judges how it looks.
-- That the search finds a route. On stages of up to four plates it's compared with a complete
-  search, as is its answer that every order drops a plate. It needn't find the longest bow that any
-  route allows. That the best attempt is the least late is tested on one stage.
+  disasters, and which plate falls and when. In a loop, she and the words stay in the picture, going
+  by a guess at the font's width. No test uses a browser, or judges how it looks.
+- That the search finds a route. On stages of up to four plates, which last up to 40 frames, it's
+  compared with a complete search, as is its answer that every order drops a plate. It needn't find
+  the shortest route, or the longest bow that any route allows. That the best attempt is the least
+  late is tested on one stage, and that a lasting plate doesn't drag the route out on another.
 - The built program, on stages of up to 108 plates. test/by_the_clock.py checks its cue sheet in
   exact seconds and metres, and the length of its loops' pictures.

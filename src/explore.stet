@@ -1,5 +1,5 @@
 // Tries every order of visits, depth first, for the tight stages that annealing misses. On a small
-// stage it either finds a route or rules them all out.
+// stage it finds a route or rules them all out, unless some plates last far longer than the rest.
 //
 // It starts with every plate fresh, which is as well off as she can be. If she comes back to a pole
 // with no plate worse off than on an earlier visit, the stops in between can repeat forever.
