@@ -132,3 +132,16 @@ test "says what's wrong with a stage, and where" with scenarios {
     expect run_command("missing") == refusal("\"missing\": no such file or folder")
   })
 }
+
+test "launches change nothing unless an opening is asked for" with scenarios {
+  with_tool(() => {
+    expect run_command("-", input: duo.replace("spin 1", "spin 1 launch 9")) == run_command("duo")
+  })
+}
+
+test "a launch that's less than the spin is bad input" with scenarios {
+  with_tool(() => {
+    expect run_command("- -o a.svg", input: duo.replace("spin 0.4", "spin 0.4 launch 0.39"))
+      == refusal("-: line 2: a launch can't take less time than the spin")
+  })
+}

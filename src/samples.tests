@@ -9,7 +9,7 @@ import ./stage { Plate, Spot, Stage }
 pub fn row(plates: [(Int, Frames, Frames)]) -> Stage {
   var made = List<Plate>()
   for i, (x, lasts, spin) in plates {
-    made.push(Plate { name: "P{i}", spot: Spot { x: x * 1000, y: 0 }, lasts, spin })
+    made.push(Plate { name: "P{i}", spot: Spot { x: x * 1000, y: 0 }, lasts, spin, launch: spin })
   }
 
   Stage { speed: 25_000, plates: made }
@@ -17,7 +17,7 @@ pub fn row(plates: [(Int, Frames, Frames)]) -> Stage {
 
 type Small = Int where 0 <= it <= 3
 pub type Life = Int where 0 <= it <= 40
-data SmallPlate { x: Small, y: Small, lasts: Life, spin: Small }
+data SmallPlate { x: Small, y: Small, lasts: Life, spin: Small, slower_launch: Life }
 
 // A stage of up to four plates, with numbers so small that ties are common, and a route on it.
 pub data Sample { first: SmallPlate, others: [SmallPlate?; 3], extra_stops: [Small?; 5], seed: u8 }
@@ -26,7 +26,8 @@ pub fn Sample.stage(self) -> Stage {
   var plates = List<Plate>()
   for i, plate in [@first] + @others.filter_map(other => other) {
     spot = Spot { x: plate.x * 1000, y: plate.y * 1000 }
-    plates.push(Plate { name: "P{i}", spot, lasts: plate.lasts, spin: plate.spin + 1 })
+    (spin, launch) = (plate.spin + 1, plate.spin + 1 + plate.slower_launch)
+    plates.push(Plate { name: "P{i}", spot, lasts: plate.lasts, spin, launch })
   }
 
   Stage { speed: 25_000, plates }

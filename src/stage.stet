@@ -10,7 +10,9 @@ pub type Speed = Int where 1 <= it <= 1_000_000
 // x grows to the audience's right, and y away from the audience.
 pub data Spot { x: Coordinate, y: Coordinate }
 
-pub data Plate { name: Text, spot: Spot, lasts: Frames, spin: Frames } where spin >= 1
+// `launch` is the time to start it on a bare pole, and `spin` the time to spin it again.
+pub data Plate { name: Text, spot: Spot, lasts: Frames, spin: Frames, launch: Frames }
+  where 1 <= spin <= launch
 
 pub data Stage { speed: Speed, plates: List<Plate> } where plates.size >= 1
 

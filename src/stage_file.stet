@@ -2,15 +2,17 @@
 //
 //     speed 3.5                                   # metres a second
 //     plate Old Blue at 1.5 2 lasts 12 spin 0.8   # metres, and then seconds
+//     plate Saucer at 0 0 lasts 6 spin 0.4 launch 2
 import unicode
 import ./frames { Millis }
 import ./stage { Coordinate, Plate, Speed, Spot, Stage }
 
 pub table Problem | message: Str {
-  unknown_line    | "expected `speed METRES_A_SECOND` or `plate NAME at X Y lasts SECONDS spin SECONDS`"
+  unknown_line    | "expected `speed METRES_A_SECOND` or `plate NAME at X Y lasts SECONDS spin SECONDS`, which may end with `launch SECONDS`"
   bad_speed       | "the speed must be from 0.001 to 1000 metres a second, with up to three decimals"
   bad_position    | "a position must be from -1000 to 1000 metres, with up to three decimals"
   bad_time        | "a time must be from 0.001 to 3600 seconds, with up to three decimals"
+  quick_launch    | "a launch can't take less time than the spin"
   joined_plates   | "each plate needs a line of its own"
   bad_name        | "a name can't hold control characters"
   repeated_name   | "another plate already has this name"
@@ -50,8 +52,17 @@ fn has_times(words: [Str]) -> Bool {
   any i in 0..words.size { words[i..] is ["lasts", _, "spin", ..] }
 }
 
-// Reads the words after `plate`. The name is all that comes before the last seven.
-fn read_plate(words: [Str]) -> Plate {
+// The times are compared as they're written, since rounding could hide the difference.
+fn read_launch(launch: Str, spin: Str) -> Millis {
+  time = read_time(launch)
+  if time < read_time(spin) { fail Problem.quick_launch }
+  time
+}
+
+// Reads the words after `plate`. Apart from any launch, the name is all but the last seven.
+fn read_plate(all_words: [Str]) -> Plate {
+  launch: Str? = if all_words is [.., "launch", time] { time } else { none }
+  words = if launch is none { all_words } else { all_words[..all_words.size - 2] }
   [_, .., "at", x, y, "lasts", lasts, "spin", spin] = words else fail Problem.unknown_line
   name_words = words[..words.size - 7]
   if has_times(name_words) { fail Problem.joined_plates }
@@ -64,6 +75,7 @@ fn read_plate(words: [Str]) -> Plate {
     spot: Spot { x: read_coordinate(x), y: read_coordinate(y) },
     lasts: frames.within(read_time(lasts)),
     spin: frames.covering(read_time(spin)),
+    launch: frames.covering(read_launch(launch else spin, spin)),
   }
 }
 

@@ -3,12 +3,37 @@ fn with_plate(words: Str) -> Stage { parse("speed 1\nplate {words}") }
 test "reads a stage, and rounds its times against the performer" {
   text =
     "\u{feff}# A duo\r\nplate Old  Blue at -1.5 2 lasts 12.039 spin 0.801 # heavy\n\n\tspeed 3.5"
-  blue = Plate { name: "Old Blue", spot: Spot { x: -1500, y: 2000 }, lasts: 300, spin: 21 }
+  blue = Plate {
+    name: "Old Blue",
+    spot: Spot { x: -1500, y: 2000 },
+    lasts: 300,
+    spin: 21,
+    launch: 21,
+  }
+
   expect parse(text) == Stage { speed: 3500, plates: [blue] }
 }
 
 test "a name may hold numbers and the file's own words" {
   expect with_plate("2 at 3 at 0 0 lasts 1 spin 1").plates[0].name == "2 at 3"
+}
+
+test "a launch is rounded up, and may equal the spin" {
+  plate = with_plate("launch 2 at 0 0 lasts 6 spin 0.4 launch 2.01").plates[0]
+  expect plate.name == "launch 2" and plate.spin == 10 and plate.launch == 51
+  expect with_plate("A at 0 0 lasts 6 spin 0.4 launch 0.400").plates[0].launch == 10
+}
+
+test "refuses a launch that's less than the spin as written, even within a frame" {
+  expect with_plate("A at 0 0 lasts 6 spin 0.4 launch {each("0.399", "0.1")}") fails Mistake {
+    line: 2,
+    problem: :quick_launch,
+  }
+}
+
+test "a launch comes once, at the end of the line" {
+  times = each("spin 1 launch", "launch 2", "launch 2 spin 1", "spin 1 launch 2 launch 3")
+  expect with_plate("A at 0 0 lasts 6 {times}") fails Mistake { line: 2, problem: :unknown_line }
 }
 
 test "takes the ends of each range" {
@@ -20,6 +45,11 @@ test "refuses numbers that are out of range or too fine" {
   time = each("0", "-1", "3600.001", "0.0001", "soon", "NaN", "99999999999999999999")
   expect with_plate("A at 0 0 lasts {time} spin 1") fails Mistake { line: 2, problem: :bad_time }
   expect with_plate("A at 0 0 lasts 1 spin {time}") fails Mistake { line: 2, problem: :bad_time }
+  expect with_plate("A at 0 0 lasts 1 spin 1 launch {time}") fails Mistake {
+    line: 2,
+    problem: :bad_time,
+  }
+
   expect with_plate("A at 0 1000.001 lasts 1 spin 1") fails Mistake { problem: :bad_position, .. }
   expect parse("speed 0") fails Mistake { line: 1, problem: :bad_speed }
 }
@@ -43,7 +73,7 @@ test "refuses what's missing, repeated or unprintable" {
 
 test "refuses two plates on one line" {
   expect with_plate(
-    "Weak at 0 0 lasts 1 spin 1 plate Strong at 9 0 lasts 30 spin 1"
+    "Weak at 0 0 lasts 1 spin 1{each("", " launch 2")} plate Strong at 9 0 lasts 30 spin 1{each("", " launch 2")}"
   ) fails Mistake { line: 2, problem: :joined_plates }
 }
 

@@ -58,7 +58,7 @@ pub fn View.place(self, spot: Spot) -> Place {
 }
 
 test "each pole stands on the floor" (spots: [Spot; 3]) {
-  plates = spots.map(spot => stage.Plate { name: "P", spot, lasts: 1, spin: 1 })
+  plates = spots.map(spot => stage.Plate { name: "P", spot, lasts: 1, spin: 1, launch: 1 })
   view = View(Stage { speed: 1, plates })
   for spot in spots {
     point = view.place(spot).point
