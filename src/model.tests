@@ -1,4 +1,5 @@
 // A slow, plain model of the act, written from the spec. It uses none of the program's timing code.
+import ./round { Stop }
 import ./stage { Stage }
 
 pub fn frames_between(stage: Stage, from: Size, to: Size) -> Int {
@@ -50,6 +51,48 @@ pub fn first_fall(stage: Stage, held: [Size?]) -> (Size, Int)? {
     for index, plate in stage.plates {
       waited[index] = if held[frame % held.size] == index { 0 } else { waited[index] + 1 }
       if waited[index] > plate.lasts { return (index, frame) }
+    }
+  }
+
+  none
+}
+
+// Returns the plate that's in her hand at each frame of an opening, which ends at `joining`.
+pub fn opening_hands(stage: Stage, route: [Size], joining: Size) -> List<Size?> {
+  var held = List<Size?>()
+  for i, plate in route {
+    times = stage.plates[plate]
+    held.grow_by(if held.has(plate) { times.spin } else { times.launch }, plate)
+    for _ in 0..frames_between(stage, plate, route.get(i + 1) else joining) { held.push(none) }
+  }
+
+  held
+}
+
+// Returns what's in her hand through an opening and three laps, which begin at the stop `joins`.
+pub fn whole_act(stage: Stage, opening: [Size], lap: [Stop], joins: Size) -> List<Size?> {
+  route = lap[joins..] + lap[..joins]
+  after = Size(route.find_where(stop => stop.bow > 0) else 0)
+  round = hands(stage, route.map(stop => stop.plate), after, Size(route[after].bow))
+  opening_hands(stage, opening, route[0].plate) + round + round + round
+}
+
+// Returns the frames that a plate has waited by the start of each frame, or none on a bare pole.
+pub fn waited_since_launch(held: [Size?], plate: Size) -> List<Int?> {
+  var counts: List<Int?> = [none]
+  for frame, hand in held {
+    counts.push(if hand == plate { 0 } else { counts[frame].map(count => count + 1) })
+  }
+
+  counts
+}
+
+// Returns the first plate to fall in an act that starts from bare poles, and the frame.
+pub fn first_fall_after_launch(stage: Stage, held: [Size?]) -> (Size, Int)? {
+  waits = List.filled_by(stage.plates.size, plate => waited_since_launch(held, Size(plate)))
+  for frame in 0..held.size {
+    for index, plate in stage.plates {
+      if waits[index][frame + 1] is some(wait) and wait > plate.lasts { return (index, frame) }
     }
   }
 

@@ -1,4 +1,5 @@
-// One lap of a route, timed to the frame. It may or may not keep the plates up.
+// One lap of a route, or the opening that leads up to it, timed to the frame. It may or may not
+// keep the plates up.
 import ./stage { Stage, can_run }
 
 // She takes hold of a plate's pole at `start`, spins it, bows, and then runs to the next stop.
@@ -86,6 +87,51 @@ pub fn schedule(stage: Stage, route: [Size], bow: Bow = no_bow) -> Round {
       spin: stage.plates[plate].spin,
       bow: if i == bow.after { bow.frames } else { 0 },
       run: stage.run(plate, route[next_index(i, route.size)]),
+    }
+
+    clock = stop.end()
+    stops.push(stop)
+  }
+
+  Round { stops, frames: clock }
+}
+
+// Whether these stops start from bare poles, and end as she gets to the plate `joining`. A stop's
+// `spin` is the launch on her first visit to its plate. She runs as quickly as she can, and no
+// faster.
+pub spec fn is_timed_opening(stops: [Stop], stage: Stage, joining: Size) -> Bool {
+  joining < stage.plates.size
+    and (every stop in stops { stop.plate < stage.plates.size })
+    and every i, stop in stops {
+      here = stage.plates[stop.plate]
+      next = stage.plates[if i + 1 == stops.size { joining } else { stops[i + 1].plate }]
+      is_spinning = any earlier in 0..i { stops[earlier].plate == stop.plate }
+      stop.spin == (if is_spinning { here.spin } else { here.launch })
+        and stop.bow == 0
+        and can_run(here.spot, next.spot, stage.speed, stop.run)
+        and not can_run(here.spot, next.spot, stage.speed, stop.run - 1)
+    }
+}
+
+// Times a route that starts from bare poles. Its last run goes to the plate `joining`.
+pub fn schedule_opening(stage: Stage, route: [Size], joining: Size) -> Round {
+  require route.size >= 1, joining < stage.plates.size
+  require every plate in route { plate < stage.plates.size }
+  claim result.stops.size == route.size and every i, stop in result.stops { stop.plate == route[i] }
+  claim is_timed_opening(result.stops, stage, joining)
+
+  var stops = List<Stop>(), clock = 0
+  for i, plate in route {
+    stop = Stop {
+      plate,
+      start: clock,
+      spin: if route[..i].has(plate) {
+        stage.plates[plate].spin
+      } else {
+        stage.plates[plate].launch
+      },
+      bow: 0,
+      run: stage.run(plate, route.get(i + 1) else joining),
     }
 
     clock = stop.end()

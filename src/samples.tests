@@ -2,6 +2,7 @@
 import random
 import ./frames { Frames }
 import ./model
+import ./opening { Opening }
 import ./search { Act }
 import ./stage { Plate, Spot, Stage }
 
@@ -44,16 +45,45 @@ pub fn Sample.route(self) -> List<Size> {
 }
 
 // Returns a loop on the sample's route, whose plates are made to last long enough for it.
-pub fn Sample.endless(self, bow_limit: Frames?) -> Act {
-  var stage = @stage()
-  held = model.hands(stage, @route())
+pub fn Sample.endless(self, bow_limit: Frames?) -> Act { lasting(@stage(), @route(), bow_limit) }
+
+fn lasting(take stage: Stage, route: [Size], bow_limit: Frames?) -> Act {
+  held = model.hands(stage, route)
   for i in 0..stage.plates.size { stage.plates[i].lasts += model.longest_wait(held, i) }
-  search.with_bow(stage, @route(), bow_limit)
+  search.with_bow(stage, route, bow_limit)
+}
+
+// Returns a loop that, like the search's, never has the same plate twice running.
+pub fn Sample.tidy(self, bow_limit: Frames?) -> Act {
+  var route = @route()
+  route.dedup()
+  if route.size > 1 and route.first() == route.last() { _ = route.pop() }
+  lasting(@stage(), route, bow_limit)
+}
+
+// Returns any opening at all for a loop of the sample's, which may drop a plate.
+pub fn Sample.opening(self, act: Act) -> Opening {
+  var route = @route(), rng = random.new(Int(@seed) + 1)
+  rng.shuffle(edit route)
+  route.dedup()
+  stops = act.show.round.stops
+  var joins = Size(rng.below(stops.size))
+  if stops[joins].plate == route.last() { joins = (joins + 1) % stops.size }
+  opening.judge(act.show, route, joins)
 }
 
 // A loop whose gap, of 27 frames, is at neither its first stop nor its first plate.
 pub fn trio(bow_limit: Frames? = none) -> Act {
   search.with_bow(row([(5, 60, 4), (0, 34, 2), (-2, 70, 3)]), [0, 1, 2, 1], bow_limit)
+}
+
+// A loop of two plates, 3 frames apart, in which she bows for 10 frames after the first. The second
+// lasts for 20 frames, and the first takes this long to launch.
+pub fn pair(launch: Frames) -> Act {
+  var stage = row([(0, 17, 2), (3, 20, 1)])
+  stage.plates[0].launch = launch
+  stage.plates[1].launch = 5
+  search.with_bow(stage, [0, 1], none)
 }
 
 fn briefly_planned(stage: Stage) -> Act { search.plan(stage, search.Settings { changes: 10 }) }

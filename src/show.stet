@@ -49,7 +49,7 @@ spec fn is_first_fall(stage: Stage, round: Round, fall: Fall) -> Bool {
 
 // Returns the frame at which a plate runs out, if it starts a lap with `left` frames in hand and no
 // lap follows.
-fn runs_out(round: Round, plate: Size, lasts: Frames, left: Int) -> Int {
+pub fn runs_out(round: Round, plate: Size, lasts: Frames, left: Int) -> Int {
   claim result >= left
   claim every frame in left..result { is_kept_up(round.stops, plate, lasts, frame) }
   claim every stop in round.stops {
