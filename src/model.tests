@@ -99,6 +99,45 @@ pub fn first_fall_after_launch(stage: Stage, held: [Size?]) -> (Size, Int)? {
   none
 }
 
+// Returns the quickest opening's plates and its joining stop, with ties broken as the rules say. It
+// follows all that she could do from bare poles, in order of time, and skips only exact repeats.
+pub fn best_opening(stage: Stage, lap: [Stop]) -> (List<Size>, Size)? {
+  // A state is her route, under the frame at which she lets go. Earlier plates are tried first.
+  var pending = Map<Int, List<List<Size>>>(), seen = Set<(Size, List<Int?>)>()
+  for first, plate in stage.plates { pending.get_or_insert(plate.launch, []).push([first]) }
+
+  var best: (Int, List<Size>, Size)? = none
+  while pending.keys().min() is some(now) and now <= (best?.0 else now) {
+    for route in (pending.swap_remove(now) else []).sorted() {
+      at = route[route.size - 1]
+      held = opening_hands(stage, route, at)
+      if first_fall_after_launch(stage, held) is not none { continue }
+      waited =
+        List.filled_by(stage.plates.size, plate => waited_since_launch(held, Size(plate))[now])
+      if seen.has((at, waited)) { continue }
+      seen.add((at, waited))
+
+      for joins, stop in lap {
+        if waited.has(none) or (stop.plate == at and stage.plates.size > 1) { continue }
+        way = (now + frames_between(stage, at, stop.plate), route + [stop.plate], joins)
+        if best is some(known) and known < way { continue }
+        if first_fall_after_launch(stage, whole_act(stage, route, lap, joins)) is none {
+          best = way
+        }
+      }
+
+      for to in 0..stage.plates.size {
+        if to == at { continue }
+        longer = route + [to]
+        pending.get_or_insert(opening_hands(stage, longer, to).size, []).push(longer)
+      }
+    }
+  }
+
+  (_, plates, joins) = try best
+  (plates[..plates.size - 1], joins)
+}
+
 // Returns the first stop that allows the longest bow, and that bow's frames.
 pub fn longest_gap(stage: Stage, route: [Size]) -> (Size, Size) {
   var best: Size = 0, frames: Size = 0

@@ -16,6 +16,7 @@ pub data Settings {
   bow_limit: Frames? = none,
   changes: Size = 40_000,     // for each run of annealing. Tests pass fewer
   budget: Size = 40_000_000,  // for trying every order
+  opening_budget: Size = 600_000_000,
 }
 
 pub type Verdict =

@@ -1,0 +1,241 @@
+// Looks for a short opening. It works backward from the join, since that's the hard end: every
+// plate has to be kept up there, and each launch that it passes leaves one fewer.
+//
+// It extends the endings that it has by a stop at a time, and drops any that a quicker one beats.
+// On a large stage it also keeps only the most promising few, and then tries again with twice as
+// many.
+import random
+import ./opening { Opening }
+import ./search { Settings }
+import ./show { Show }
+import ./stage { Stage }
+
+// On a stage of up to this many plates, the search always runs to its end. That takes little work,
+// however long they last, since a quicker ending beats any that comes back to the same state.
+const exact_plates = 4
+
+// The last stops of an opening. The fields are compared in order, and less is better.
+data Ending {
+  frames: Int,
+  route: List<Size>,  // this ends with the plate at which she joins
+  joins: Size,
+}
+
+Ending is Ordered
+
+// A plate that has to be launched before an ending begins. By then it may have waited for `spare`.
+data Due { plate: Size, spare: Int }
+
+// `due` is in the file's order. `extra` is the ending's frames that aren't spent on launches.
+data Position { ending: Ending, due: List<Due>, extra: Int }
+
+// Returns the position at which she takes hold at a stop of the round.
+fn at_join(show: Show, joins: Size) -> Position {
+  due = List.filled_by(show.stage.plates.size, index => {
+    plate = Size(index)
+    spare = show.stage.plates[plate].lasts - opening.first_hold(show.round, joins, plate)
+    Due { plate, spare }
+  })
+
+  Position {
+    ending: Ending { frames: 0, route: [show.round.stops[joins].plate], joins },
+    due,
+    extra: 0,
+  }
+}
+
+// A stop to put before the ending with the index `before`. A lower `price` is more promising.
+data Step { before: Size, plate: Size, is_launch: Bool, frames: Int, extra: Int, price: F64 }
+
+// What's remembered of a position, under its first plate and the plates that are due.
+data Seen { frames: Int, spares: List<Int> }
+
+type Search {
+  stage: Stage,
+  runs: List<List<Int>>,  // the frames from each pole to each other
+  launching: Int,         // the frames of all the launches
+  average_stop: F64,      // the frames of a run and a spin
+  best: Ending? = none,
+  work: Int = 0,  // this is counted roughly in looks at one plate
+}
+
+fn Search.new(stage: Stage) -> Search {
+  count = stage.plates.size
+  runs =
+    List.filled_by(count, from => List.filled_by(count, to => Int(stage.run(Size(from), Size(to)))))
+  average_run = F64(runs.sum(row => row.sum())) / F64(count * count)
+  Search {
+    stage,
+    runs,
+    launching: stage.plates.sum(plate => Int(plate.launch)),
+    average_stop: average_run + F64(stage.plates.sum(plate => Int(plate.spin))) / F64(count),
+  }
+}
+
+// Returns the spare frames that a plate has once a stop of this many frames is put before.
+fn Search.spare_before(self, due: Due, stop_plate: Size, frames: Int) -> Int {
+  if due.plate == stop_plate { @stage.plates[stop_plate].lasts } else { due.spare - frames }
+}
+
+// Returns how hard the plates that are still due will be to fit in before a step, or none if one is
+// already out of reach. A plate counts for more if it's slow to launch, or has little to spare.
+fn Search.strain(self, due: [Due], plate: Size, is_launch: Bool, frames: Int) -> F64? {
+  average_launch_stop = @average_stop + F64(@launching) / F64(@stage.plates.size)
+  runs = @runs[plate]
+  var strain = 0.0
+  for other in due {
+    if other.plate == plate and is_launch { continue }
+    spare = @spare_before(other, plate, frames) - runs[other.plate]
+    if spare < 0 { return none }
+    weight = @average_stop + F64(@stage.plates[other.plate].launch)
+    strain += weight * average_launch_stop / (F64(spare) + 3.0 * average_launch_stop)
+  }
+
+  strain
+}
+
+// Returns each launch, or each spin, that could come just before one of these positions. `caution`
+// is the frames that it's worth spending to ease the strain by one.
+fn Search.steps(edit self, positions: [Position], is_launch: Bool, caution: F64) -> List<Step> {
+  var steps = List<Step>()
+  for before, position in positions {
+    @work += position.due.size * position.due.size
+    next = position.ending.route[0]
+    for due in position.due {
+      (plate, run) = (due.plate, @runs[next][due.plate])
+      if (plate == next and @stage.plates.size > 1) or due.spare < run { continue }
+
+      frames = run + if is_launch { @stage.plates[plate].launch } else { @stage.plates[plate].spin }
+      extra = position.extra + if is_launch { run } else { frames }
+      if @best is some(best) and @launching + extra > best.frames { continue }
+
+      strain = @strain(position.due, plate, is_launch, frames) else continue
+      steps.push(Step {
+        before,
+        plate,
+        is_launch,
+        frames,
+        extra,
+        price: F64(extra) + caution * strain,
+      })
+    }
+  }
+
+  steps
+}
+
+fn Search.extended(self, position: Position, step: Step) -> Position {
+  due = position.due.filter_map(other => {
+    if other.plate == step.plate and step.is_launch { return none }
+    Due { ..other, spare: @spare_before(other, step.plate, step.frames) }
+  })
+
+  ending = Ending {
+    frames: position.ending.frames + step.frames,
+    route: [step.plate] + position.ending.route,
+    joins: position.ending.joins,
+  }
+
+  Position { ending, due, extra: step.extra }
+}
+
+// An ending that's only as quick doesn't beat another, which may yet win the tie.
+fn Seen.beats(self, other: Seen) -> Bool {
+  @frames < other.frames and every i in 0..@spares.size { @spares[i] >= other.spares[i] }
+}
+
+// One pass of the search. It keeps `width` positions for each count of launches and of spins.
+type Pass {
+  width: Int,
+  caution: F64,
+  seen: Map<List<Size>, List<Seen>> = Map(),
+  is_complete: Bool = true,  // until it leaves out a position that might have led to the best
+}
+
+// Returns the best positions that have a launch before one of `to_launch`, or a spin before one of
+// `to_spin`.
+fn Search.advance(
+  edit self,
+  edit pass: Pass,
+  to_launch: [Position],
+  to_spin: [Position],
+) -> List<Position> {
+  var steps = @steps(to_launch, true, pass.caution) + @steps(to_spin, false, pass.caution)
+  steps.sort_by(step => step.price)
+  @work += steps.size * work_to_sort
+
+  var kept = List<Position>()
+  for step in steps {
+    if kept.size == pass.width {
+      pass.is_complete = false
+      break
+    }
+
+    position =
+      @extended(if step.is_launch { to_launch[step.before] } else { to_spin[step.before] }, step)
+    sight = Seen { frames: position.ending.frames, spares: position.due.map(due => due.spare) }
+    edit rivals = pass.seen.get_or_insert([step.plate] + position.due.map(due => due.plate), [])
+    @work += work_to_extend + rivals.size
+    if rivals.any(rival => rival.beats(sight)) { continue }
+
+    rivals.push(sight)
+    kept.push(position)
+  }
+
+  kept
+}
+
+const work_to_sort = 20
+const work_to_extend = 200
+
+// Tries the endings with no spins, then those with one, and so on, until none is left or the work
+// has passed `limit`.
+fn Search.make_pass(edit self, edit pass: Pass, joins: [Position], limit: Int) {
+  // For each count of launches, the positions with the latest count of spins.
+  var by_launches = List.filled(@stage.plates.size + 1, List<Position>())
+  by_launches[0] = joins
+  while by_launches.any(positions => not positions.is_empty()) {
+    for count in 1..by_launches.size {
+      if @work > limit { return }
+      by_launches[count] = @advance(edit pass, by_launches[count - 1], by_launches[count])
+    }
+
+    for whole in by_launches[@stage.plates.size] {
+      if @best is some(best) and best < whole.ending { continue }
+      @best = whole.ending
+    }
+
+    by_launches[0] = @advance(edit pass, [], by_launches[0])
+  }
+}
+
+// Returns the best opening that it finds for an endless show, or else the plain attempt.
+pub fn plan(show: Show, settings: Settings = Settings {}) -> Opening {
+  claim identical(result.show, show)
+
+  plain = opening.plain_attempt(show)
+  var search = Search(show.stage), rng = random.new(settings.seed)
+  if plain.fall is none {
+    route = plain.path.stops.map(stop => stop.plate) + [show.round.stops[plain.joins].plate]
+    search.best = Ending { frames: plain.path.frames, route, joins: plain.joins }
+  }
+
+  joins = List.filled_by(show.round.stops.size, stop => at_join(show, Size(stop)))
+  is_exact = show.stage.plates.size <= exact_plates
+  limit = if is_exact { Int.max_value() } else { settings.opening_budget * settings.effort }
+  var width = if is_exact { Int.max_value() } else { 1 }
+  while search.work < limit {
+    began = search.work
+    var pass = Pass { width, caution: 8.0 + 32.0 * rng.float() }
+    search.make_pass(edit pass, joins, limit)
+    if pass.is_complete { break }
+
+    // A pass takes memory as it takes work, so more effort ends in more passes, and not wider ones.
+    if search.work - began < settings.opening_budget / 2 { width *= 2 }
+  }
+
+  best = search.best else return plain
+  found = opening.judge(show, best.route[..best.route.size - 1], best.joins)
+  if found.fall is not none { panic("the search misjudged its own opening") }
+  found
+}
