@@ -1,16 +1,19 @@
 // The cue sheet: what she does and when, and how close each plate comes to falling.
 import unicode
 import ./frames { seconds }
+import ./opening { Opening }
 import ./round { Bow }
 import ./search { Act }
 import ./show { Fall, Show }
 import ./waits
 
+fn duration(count: Int) -> Text { "{count.with_noun("frame", "frames")} ({seconds(count)} s)" }
+
 // Says how the frames of a lap add up.
 pub fn sum_line(show: Show) -> Text {
   totals = show.round.totals()
   parts = "{totals.running} running + {totals.spinning} spinning + {totals.bowing} bowing"
-  "{parts} = {show.round.frames.with_noun("frame", "frames")} ({seconds(show.round.frames)} s)"
+  "{parts} = {duration(show.round.frames)}"
 }
 
 pub fn gap_line(show: Show, gap: Bow) -> Text {
@@ -33,10 +36,14 @@ fn too_late_at(show: Show, fall: Fall) -> Int {
   panic("each lap visits each plate")
 }
 
-pub fn fall_line(show: Show, fall: Fall) -> Text {
+fn fall_words(show: Show, fall: Fall, she_comes_at: Int) -> Text {
   name = show.stage.plates[fall.plate].name
-  late = too_late_at(show, fall) - fall.frame
-  "In the best attempt, {name} falls at {seconds(fall.frame)} s, {seconds(late)} s before she gets to it."
+  late = she_comes_at - fall.frame
+  "{name} falls at {seconds(fall.frame)} s, {seconds(late)} s before she gets to it."
+}
+
+pub fn fall_line(show: Show, fall: Fall) -> Text {
+  "In the best attempt, {fall_words(show, fall, too_late_at(show, fall))}"
 }
 
 fn stop_table(show: Show) -> Text {
@@ -74,7 +81,7 @@ fn plate_table(show: Show) -> Text {
   unicode.format_table(rows, [:left, :right, :right, :right, :left])
 }
 
-pub fn sheet(act: Act) -> Text {
+fn round_sheet(act: Act) -> Text {
   var lines = List<Text>()
   match act.verdict {
     :endless(gap) => {
@@ -91,4 +98,49 @@ pub fn sheet(act: Act) -> Text {
   if act.show.fall is some(fall) { lines.push(fall_line(act.show, fall)) }
   lines.push("One lap: {sum_line(act.show)}")
   "{lines.join("\n")}\n\n{stop_table(act.show)}\n{plate_table(act.show)}"
+}
+
+pub fn opening_sum_line(opened: Opening) -> Text {
+  totals = opened.totals()
+  parts = "{totals.running} running + {totals.launching} launching + {totals.spinning} spinning"
+  "Opening: {parts} = {duration(opened.path.frames)}"
+}
+
+pub fn opening_fall_line(opened: Opening, fall: Fall) -> Text {
+  next = opened.path.stops.first_where(stop => stop.plate == fall.plate and stop.start > fall.frame)
+  she_comes_at = next?.start
+    else (opened.path.frames + opening.first_hold(opened.show.round, opened.joins, fall.plate))
+  "In the plain attempt, {fall_words(opened.show, fall, she_comes_at)}"
+}
+
+fn opening_table(opened: Opening) -> Text {
+  var rows: List<List<Text>> = [["seconds", "frame", "plate", "launch", "spin", "run"]]
+  for i, stop in opened.path.stops {
+    name = opened.show.stage.plates[stop.plate].name
+    launch = if opened.is_launch(i) { "{stop.spin}" } else { "" }
+    spin = if opened.is_launch(i) { "" } else { "{stop.spin}" }
+    rows.push([seconds(stop.start), "{stop.start}", name, launch, spin, "{stop.run}"])
+  }
+
+  unicode.format_table(rows, [:right, :right, :left, :right, :right, :right])
+}
+
+fn opening_sheet(opened: Opening) -> Text {
+  verdict = if opened.fall is some(fall) {
+    "No opening found.\n{opening_fall_line(opened, fall)}"
+  } else {
+    stop = opened.show.round.stops[opened.joins]
+    name = opened.show.stage.plates[stop.plate].name
+    "The opening joins the round at its frame {stop.start}, at {name}."
+  }
+
+  "{verdict}\n{opening_sum_line(opened)}\n\n{opening_table(opened)}"
+}
+
+pub fn sheet(act: Act, opened: Opening? = none) -> Text {
+  if opened is some(given) {
+    "{round_sheet(act)}\n{opening_sheet(given)}"
+  } else {
+    round_sheet(act)
+  }
 }

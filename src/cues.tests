@@ -88,3 +88,41 @@ test "a search that was cut short says that there may be a route" {
 
   expect sheet(act).starts_with("No route found. There may be one")
 }
+
+test "an opening's sheet agrees with the model, whether or not a plate falls" (
+  sample: Sample,
+  limit: Life?,
+) {
+  act = sample.tidy(limit)
+  (stage, lap) = (act.show.stage, act.show.round.stops)
+  opened = sample.opening(act)
+  route = opened.path.stops.map(stop => stop.plate)
+  joining = lap[opened.joins]
+  [_, _, _, heading, stops] = sheet(act, opened).split_text("\n\n").list() else panic("five parts")
+
+  var frame = 0, launching = 0, spinning = 0
+  expect rows_of(stops).size == route.size
+  for i, plate in route {
+    is_launch = route.find(plate) == i
+    hold = if is_launch { stage.plates[plate].launch } else { stage.plates[plate].spin }
+    run = model.frames_between(stage, plate, route.get(i + 1) else joining.plate)
+    expect rows_of(stops)[i] == "{in_seconds(frame)} {frame} P{plate} {hold} {run}"
+    if is_launch { launching += hold } else { spinning += hold }
+    frame += hold + run
+  }
+
+  sum = "{frame - launching - spinning} running + {launching} launching + {spinning} spinning"
+  expect heading.lines().last()?.starts_with("Opening: {sum} = {frame} frame") == true
+
+  held = model.whole_act(stage, route, lap, opened.joins)
+  if model.first_fall_after_launch(stage, held) is some((plate, falls)) {
+    late = held[falls..].find(plate) else panic("she comes back")
+    expect heading.lines()[..2] == [
+      "No opening found.",
+      "In the plain attempt, P{plate} falls at {in_seconds(falls)} s, {in_seconds(late)} s before she gets to it.",
+    ]
+  } else {
+    expect heading.lines()[0]
+      == "The opening joins the round at its frame {joining.start}, at P{joining.plate}."
+  }
+}

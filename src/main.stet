@@ -4,6 +4,8 @@ import io
 import system
 import ./cues
 import ./frames
+import ./opening { Opening }
+import ./opening_search
 import ./picture
 import ./search
 import ./stage { Stage }
@@ -14,6 +16,7 @@ data Options {
   stage: cli.FileOrDash,      // the layout of the stage, or - for standard input
   out: cli.File?,             // save the picture here, and print the cue sheet in its place
   bow: BowTime?,              // bow for at most this long, as in 2.5s, and not for the whole gap
+  opening: Bool,              // also plan how to start the act from bare poles
   seed: Int = 1,              // another seed may find another route
   effort: search.Effort = 1,  // search this many times longer
 }
@@ -37,7 +40,7 @@ fn read_stage(file: cli.FileOrDash) -> Stage {
 fn is_stdout(out: cli.File?) -> Bool { out?.text() is none | some("/dev/stdout" | "/dev/fd/1") }
 
 // The cue sheet goes to standard error if the picture needs standard output.
-fn write(act: search.Act, out: cli.File?) {
+fn write(act: search.Act, opened: Opening?, out: cli.File?) {
   // It succeeds only if both the picture and the cue sheet were accepted.
   claim if succeeds {
     (io.save_or_print returned _)
@@ -46,7 +49,7 @@ fn write(act: search.Act, out: cli.File?) {
 
   svg = picture.draw(act)
   io.save_or_print(out?.path(), add => add(svg))
-  sheet = cues.sheet(act)
+  sheet = cues.sheet(act, opened)
   if not is_stdout(out) {
     io.write_stdout(sheet)
   } else if Stderr.write(sheet) is :failed(reason) {
@@ -73,20 +76,30 @@ fn run(options: Options) -> u8 {
       and settings.effort == options.effort
   }
 
+  claim before opening_search.plan(_, settings) {
+    settings.seed == options.seed and settings.effort == options.effort
+  }
+
   // What's written is the act that the search planned.
-  claim before write(written, _) {
+  claim before write(written, _, _) {
     any search.plan(_, _) returned found { identical(found, written) }
   }
 
+  // An opening is written just if it's asked for and there's a round, and it leads into that round.
+  claim before write(written, written_opening, _) {
+    (written_opening is not none) == (options.opening and written.show.fall is none)
+      and if written_opening is some(given) { identical(given.show, written.show) }
+  }
+
   // Her bow is as long as the gap and --bow allow, to the frame.
-  claim before write(written, _) {
+  claim before write(written, _, _) {
     search.bows_up_to(written, options.bow.map(time => frames.within(time.ms())))
   }
 
-  // It exits with 0 just when it has written a loop.
+  // It exits with 0 just when it has written a loop, and any opening drops no plate.
   claim if succeeds {
-    any write(written, _) returned _ {
-      result == if written.show.fall is none { 0 } else { 1 }
+    any write(written, written_opening, _) returned _ {
+      result == if written.show.fall is none and written_opening?.fall is none { 0 } else { 1 }
     }
   }
 
@@ -95,14 +108,17 @@ fn run(options: Options) -> u8 {
   if overwrites { fail bad_input("--out would overwrite a stage") }
 
   bow_limit = options.bow.map(time => frames.within(time.ms()))
-  act = search.plan(stage, search.Settings {
-    seed: options.seed,
-    effort: options.effort,
-    bow_limit,
-  })
+  chosen = search.Settings { seed: options.seed, effort: options.effort, bow_limit }
+  act = search.plan(stage, chosen)
+  is_endless = act.verdict is :endless(_)
+  opened: Opening? = if options.opening and is_endless {
+    opening_search.plan(act.show, chosen)
+  } else {
+    none
+  }
 
-  write(act, options.out) catch e { fail lost_output("{e}") }
-  if act.verdict is :endless(_) { 0 } else { 1 }
+  write(act, opened, options.out) catch e { fail lost_output("{e}") }
+  if is_endless and opened?.fall is none { 0 } else { 1 }
 }
 
 fn main() -> u8 {
