@@ -1,10 +1,14 @@
 // Animates a piece of SVG from a value for each frame, and one more for the end. Each animation's
 // duration comes from that count, so all of a film's stay in step. A viewer that can't animate
 // shows the first frame.
+//
+// The first `lead_in` frames play once, and the rest repeat for ever.
 import markup
 import ./frames
 
 pub data Point { x: F64, y: F64 }
+
+type Playing = once | repeated_from(Size)
 
 // Writes a number briefly, since a picture holds a great many.
 pub fn number(value: F64, places: u8 = 1) -> Text {
@@ -19,40 +23,56 @@ pub fn number(value: F64, places: u8 = 1) -> Text {
 
 // Html won't put data in an animation's values, which could animate a link. These are only ever
 // numbers and this module's own words.
-fn animation(tag: Str, values: [Text], length: Int) -> Html {
-  timing = "dur=\"{frames.seconds(length)}s\" repeatCount=\"indefinite\""
-  markup.any_html("<{tag} {timing} values=\"{values.join(";")}\"/>")
+fn animation(tag: Str, values: [Text], length: Int, playing: Playing) -> Html {
+  timing = match playing {
+    :once => "fill=\"freeze\""
+    :repeated_from(0) => "repeatCount=\"indefinite\""
+    :repeated_from(frame) => "begin=\"{frames.seconds(frame)}s\" repeatCount=\"indefinite\""
+  }
+
+  markup.any_html(
+    "<{tag} dur=\"{frames.seconds(length)}s\" {timing} values=\"{values.join(";")}\"/>"
+  )
 }
 
-fn transformed(kind: Str, values: [Text], content: Html) -> Html {
+// The value at the end of the lead-in is also the first of the part that repeats.
+fn gliding(tag: Str, values: [Text], lead_in: Size) -> Html {
+  repeated = animation(tag, values[lead_in..], values.size - 1 - lead_in, :repeated_from(lead_in))
+  if lead_in == 0 {
+    repeated
+  } else {
+    "{animation(tag, values[..lead_in + 1], lead_in, :once)}{repeated}"
+  }
+}
+
+fn transformed(kind: Str, values: [Text], content: Html, lead_in: Size) -> Html {
   tag = "animateTransform attributeName=\"transform\" type=\"{kind}\""
   first = "{kind}({values[0]})"
-  "<g transform=\"{first}\">{animation(tag, values, values.size - 1)}{content}</g>\n"
+  "<g transform=\"{first}\">{gliding(tag, values, lead_in)}{content}</g>\n"
 }
 
-pub fn moved(points: [Point], content: Html) -> Html {
-  transformed("translate", points.map(point => "{number(point.x)} {number(point.y)}"), content)
+pub fn moved(points: [Point], content: Html, lead_in: Size = 0) -> Html {
+  values = points.map(point => "{number(point.x)} {number(point.y)}")
+  transformed("translate", values, content, lead_in)
 }
 
-pub fn scaled(scales: [Point], content: Html) -> Html {
-  transformed("scale", scales.map(scale => "{number(scale.x, 2)} {number(scale.y, 2)}"), content)
+pub fn scaled(scales: [Point], content: Html, lead_in: Size = 0) -> Html {
+  values = scales.map(scale => "{number(scale.x, 2)} {number(scale.y, 2)}")
+  transformed("scale", values, content, lead_in)
 }
 
 // Turns it clockwise about its origin.
-pub fn turned(degrees: [F64], content: Html) -> Html {
-  transformed("rotate", degrees.map(angle => number(angle)), content)
+pub fn turned(degrees: [F64], content: Html, lead_in: Size = 0) -> Html {
+  transformed("rotate", degrees.map(angle => number(angle)), content, lead_in)
 }
 
-pub fn faded(opacities: [F64], content: Html) -> Html {
+pub fn faded(opacities: [F64], content: Html, lead_in: Size = 0) -> Html {
   values = opacities.map(opacity => number(opacity, 2))
-  change = animation("animate attributeName=\"opacity\"", values, values.size - 1)
+  change = gliding("animate attributeName=\"opacity\"", values, lead_in)
   "<g opacity=\"{values[0]}\">{change}{content}</g>\n"
 }
 
-// Shows it only during some frames. This takes one value for each frame, with none for the end.
-pub fn shown(is_shown: [Bool], content: Html) -> Html {
-  if not is_shown.has(true) { return "" }
-
+fn switching(is_shown: [Bool], playing: Playing) -> Html {
   var times = List<Text>(), values = List<Text>()
   for frame, is_on in is_shown {
     if frame > 0 and is_on == is_shown[frame - 1] { continue }
@@ -61,8 +81,17 @@ pub fn shown(is_shown: [Bool], content: Html) -> Html {
   }
 
   tag = "animate attributeName=\"display\" calcMode=\"discrete\" keyTimes=\"{times.join(";")}\""
+  animation(tag, values, is_shown.size, playing)
+}
+
+// Shows it only during some frames. This takes one value for each frame, with none for the end.
+pub fn shown(is_shown: [Bool], content: Html, lead_in: Size = 0) -> Html {
+  if not is_shown.has(true) { return "" }
+
+  once: Html = if lead_in == 0 { "" } else { switching(is_shown[..lead_in], :once) }
+  repeated = switching(is_shown[lead_in..], :repeated_from(lead_in))
   first: Literal = if is_shown[0] { "inline" } else { "none" }
-  "<g display=\"{first}\">{animation(tag, values, is_shown.size)}{content}</g>\n"
+  "<g display=\"{first}\">{once}{repeated}{content}</g>\n"
 }
 
 expect [0.0, -0.04, 10.0, 100.26, -3.5].map(value => number(value))
@@ -83,4 +112,16 @@ test "only the changes of what's shown are written" {
 test "a change keeps to its frame in an hour's film" {
   svg = shown(List.filled_by(90_000, frame => frame == 45_001), "<path/>").xml()
   expect svg.contains(`keyTimes="0;0.500011111;0.500022222" dur="3600.00s"`)
+}
+
+test "a lead-in plays once, and the rest repeats from where it ends" {
+  turning = turned([1.0, 2.0, 3.0, 4.0, 3.0], "<path/>", lead_in: 2).xml()
+  expect turning.contains(`dur="0.08s" fill="freeze" values="1;2;3"`)
+  expect turning.contains(`dur="0.08s" begin="0.08s" repeatCount="indefinite" values="3;4;3"`)
+
+  showing = shown([false, true, false], "<path/>", lead_in: 2).xml()
+  expect showing.contains(`keyTimes="0;0.5" dur="0.08s" fill="freeze" values="none;inline"`)
+  expect showing.contains(
+    `keyTimes="0" dur="0.04s" begin="0.08s" repeatCount="indefinite" values="none"`
+  )
 }

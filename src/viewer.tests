@@ -7,31 +7,57 @@ pub data Pixel { x: F64, y: F64 }
 
 pub fn Pixel.distance(self, other: Pixel) -> F64 { (@x - other.x).hypot(@y - other.y) }
 
-// An element, with any animation that's directly inside it.
-type Node {
-  tag: html.Tag,
-  parent: Size?,
-  text: Text = "",
-  animation: html.Tag? = none,
-  values: List<List<F64>> = [],  // the animation's numbers, for each frame and the end
-}
+// `begin` and `length` are in frames. `values` has its numbers for each frame and the end.
+data Animation { tag: html.Tag, begin: Int, length: Int, values: List<List<F64>> }
 
-// Elements are named by their positions in the file.
+// An element, with the animations that are directly inside it.
+type Node { tag: html.Tag, parent: Size?, text: Text = "", animations: List<Animation> = [] }
+
+// Elements are named by their positions in the file. `frames` runs until the picture first repeats.
 pub type Screen { nodes: List<Node>, pub readonly frames: Size }
 
 fn numbers(text: Str) -> List<F64> { text.words().filter_map(word => word.to_float()) }
 
 fn attribute(tag: html.Tag, name: Str) -> Str { tag.get(name) else panic("no {name}") }
 
+fn frames_in(time: Str) -> Int {
+  (numbers(time.trim_suffix("s"))[0] * 25.0).round().to_int() else panic("a time")
+}
+
+fn Animation.new(tag: html.Tag) -> Animation {
+  Animation {
+    tag,
+    begin: frames_in(tag.get("begin") else "0s"),
+    length: frames_in(attribute(tag, "dur")),
+    values: attribute(tag, "values").split(';').map(value => numbers(value)),
+  }
+}
+
+// Returns how many frames into its values it is. At the end of a repeat, that's all of them.
+fn Animation.progress(self, frame: Int) -> Int {
+  elapsed = frame - @begin
+  if elapsed <= @length { return elapsed }
+  if @tag.get("repeatcount") == "indefinite" { (elapsed - 1) % @length + 1 } else { @length }
+}
+
+fn Animation.value(self, frame: Int) -> List<F64> {
+  if @values.size != @length + 1 { panic("expected a value for each frame and the end") }
+  @values[@progress(frame)]
+}
+
+// Returns the animation that's in charge, which is the last to have begun.
+fn Node.animation(self, frame: Int) -> read Animation? {
+  @animations.last_where(one => one.begin <= frame)
+}
+
 pub fn Screen.new(svg: Str) -> Screen {
   var nodes = List<Node>(), open = List<Size>(), frames: Size = 0
   for token in html.tokens(svg) {
     match token {
       :start(tag) if tag.name.starts_with("animate") => {
-        edit node = nodes[open[open.size - 1]]
-        node.animation = tag
-        node.values = attribute(tag, "values").split(';').map(value => numbers(value))
-        if tag.get("keytimes") is none { frames = Size(node.values.size - 1) }
+        animation = Animation(tag)
+        frames = Size(animation.begin + animation.length)
+        nodes[open[open.size - 1]].animations.push(animation)
       }
       :start(tag) => {
         nodes.push(Node { tag, parent: open.last() })
@@ -96,7 +122,10 @@ pub fn Screen.corners(self, path: Size) -> List<Pixel> {
 }
 
 // Returns the first number of a group's animation, such as its angle or its opacity.
-pub fn Screen.value(self, group: Size, frame: Int) -> F64 { @nodes[group].values[frame][0] }
+pub fn Screen.value(self, group: Size, frame: Int) -> F64 {
+  animation = @nodes[group].animation(frame) else panic("it isn't animated")
+  animation.value(frame)[0]
+}
 
 fn transformed(point: Pixel, kind: Str, by: [F64]) -> Pixel {
   (first, last) = (by[0], by[by.size - 1])
@@ -114,8 +143,8 @@ pub fn Screen.at(self, node: Size, frame: Int, x: F64 = 0.0, y: F64 = 0.0) -> Pi
   var point = Pixel { x, y }
   for outer in @lineage(node) {
     group = @nodes[outer]
-    if group.animation is some(tag) and tag.get("type") is some(kind) {
-      point = transformed(point, kind, group.values[frame])
+    if group.animation(frame) is some(animation) and animation.tag.get("type") is some(kind) {
+      point = transformed(point, kind, animation.value(frame))
     } else if group.tag.get("transform") is some(steps) {
       for step in steps.split(')').list().reversed() {
         if step.trim().cut('(') is (kind, some(by)) {
@@ -130,12 +159,12 @@ pub fn Screen.at(self, node: Size, frame: Int, x: F64 = 0.0, y: F64 = 0.0) -> Pi
 
 // Whether an element is displayed in the middle of a frame.
 pub fn Screen.is_shown(self, node: Size, frame: Int) -> Bool {
-  now = (F64(frame) + 0.5) / F64(@frames)
   @lineage(node).all(outer => {
-    tag = @nodes[outer].animation else return true
-    times = tag.get("keytimes") else return true
+    animation = @nodes[outer].animation(frame) else return true
+    times = animation.tag.get("keytimes") else return true
+    now = (F64(animation.progress(frame + 1)) - 0.5) / F64(animation.length)
     latest = times.split(';').filter(time => numbers(time)[0] <= now).size - 1
-    attribute(tag, "values").split(';').get(latest) == "inline"
+    attribute(animation.tag, "values").split(';').get(latest) == "inline"
   })
 }
 
@@ -181,11 +210,21 @@ pub fn Screen.feet(self) -> Size { @one("fill", "url(#light)") }
 test "follows nested transforms and what's shown, frame by frame" {
   screen = Screen(
     `<svg><g transform="translate(10 20) scale(2)"><g transform="rotate(0)">`
-      + `<animateTransform type="rotate" values="0;90;0"/><g display="none">`
-      + `<animate keyTimes="0;0.5" values="none;inline"/><path id="dot"/></g></g></g></svg>`
+      + `<animateTransform type="rotate" dur="0.08s" values="0;90;0"/><g display="none">`
+      + `<animate keyTimes="0;0.5" dur="0.08s" values="none;inline"/><path id="dot"/></g></g></g></svg>`
   )
   dot = screen.one("id", "dot")
   expect screen.frames == 2 and screen.at(dot, 0, x: 1.0) == Pixel { x: 12.0, y: 20.0 }
   expect screen.at(dot, 1, x: 1.0).distance(Pixel { x: 10.0, y: 22.0 }) < 1e-9
   expect not screen.is_shown(dot, 0) and screen.is_shown(dot, 1)
+}
+
+test "plays one animation once, and then repeats the one that begins after it" {
+  screen = Screen(
+    `<svg><g id="glow"><animate dur="0.04s" fill="freeze" values="9;1"/>`
+      + `<animate dur="0.08s" begin="0.04s" repeatCount="indefinite" values="1;2;1"/></g></svg>`
+  )
+  expect screen.frames == 3
+  expect List.filled_by(6, frame => screen.value(screen.one("id", "glow"), frame))
+    == [9.0, 1.0, 2.0, 1.0, 2.0, 1.0]
 }
