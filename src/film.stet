@@ -1,14 +1,19 @@
 // What happens in each frame of the picture, before anything is drawn. A list of what's seen has an
-// entry for each frame and one more for the end, which in a loop is the same as the first.
+// entry for each frame and one more for the end, which in a loop is the same as the first that
+// repeats.
 import math { tau }
 import ./frames
-import ./round { Round }
-import ./show { Show }
+import ./opening { Opening }
+import ./round { Round, next_index }
+import ./show { Fall, Show }
 
 pub type Doing = spinning | bowing | running | aghast
 
 // One frame of her time. It's the one after `elapsed` others, in an action that takes `length`.
-pub data Beat { stop: Size, doing: Doing, elapsed: Int, length: Int } where 0 <= elapsed < length
+// `stop` is an index into the round, or into the opening's path if `is_opening`. A launch counts as
+// spinning.
+pub data Beat { stop: Size, doing: Doing, elapsed: Int, length: Int, is_opening: Bool = false }
+  where 0 <= elapsed < length
 
 // How long the picture dwells on a fallen plate before it starts again.
 pub const aftermath = 3 * frames.per_second
@@ -27,18 +32,20 @@ spec fn is_on_cue(beat: Beat, round: Round, frame: Int) -> Bool {
 
 // Returns the first frames of the round, which repeats if need be. It stops partway through an
 // action, since a hopeless run across a huge stage may take weeks.
-fn first_beats(show: Show, count: Int) -> List<Beat> {
-  proved require 0 <= count < 2 * show.round.frames
+fn first_beats(round: Round, count: Int, is_opening: Bool = false) -> List<Beat> {
+  proved require 0 <= count < 2 * round.frames
   claim result.size == count
-  claim every frame, beat in result { is_on_cue(beat, show.round, frame) }
+  claim every frame, beat in result {
+    is_on_cue(beat, round, frame) and beat.is_opening == is_opening
+  }
 
   var beats = List<Beat>()
   loop {
-    invariant beats.size <= count and (beats.size == 0 or beats.size == show.round.frames)
+    invariant beats.size <= count and (beats.size == 0 or beats.size == round.frames)
 
     spec lap = beats.size
-    for index, stop in show.round.stops {
-      invariant beats.size == lap + (show.round.stops.get(index)?.start else show.round.frames)
+    for index, stop in round.stops {
+      invariant beats.size == lap + (round.stops.get(index)?.start else round.frames)
 
       actions = [(Doing.spinning, stop.spin), (Doing.bowing, stop.bow), (Doing.running, stop.run)]
       for done, (doing, length) in actions {
@@ -54,58 +61,126 @@ fn first_beats(show: Show, count: Int) -> List<Beat> {
           invariant beats.size <= count and beats.size == began + elapsed
 
           if beats.size == count { return beats }
-          beats.push(Beat { stop: index, doing, elapsed, length })
+          beats.push(Beat { stop: index, doing, elapsed, length, is_opening })
         }
       }
     }
   }
 }
 
-// A loop is one lap. A failed attempt runs until its plate falls, and then dwells on that.
-pub type Film { pub readonly show: Show, pub readonly beats: List<Beat> }
-  // A loop's film has just the round's frames.
-  claim @beats.size
-    == if @show.fall is some(fall) { fall.frame + aftermath } else { @show.round.frames }
-  // Until any fall, each frame has her doing what the round says.
-  claim every frame, beat in @beats {
-    if @show.fall is some(fall) and frame >= fall.frame {
-      beat.doing is :aghast
+// Whether this beat is what she's doing at a frame of an opening, or of the laps that follow it.
+spec fn is_on_opening_cue(beat: Beat, opened: Opening, frame: Int) -> Bool {
+  round = opened.show.round
+  joining = round.stops.get(opened.joins) else return false
+  if frame < opened.path.frames {
+    beat.is_opening and is_on_cue(beat, opened.path, frame)
+  } else {
+    not beat.is_opening
+      and is_on_cue(beat, round, (joining.start + frame - opened.path.frames) % round.frames)
+  }
+}
+
+// A loop is one lap. After an opening it's two, since the plates come to the first one fresher or
+// more tired than to the rest. A failed attempt runs until its plate falls, and then dwells on
+// that.
+pub type Film {
+  pub readonly show: Show,
+  pub readonly opened: Opening?,
+  pub readonly fall: Fall?,
+  pub readonly lead_in: Size,  // the frames that play only once
+  pub readonly beats: List<Beat>,
+}
+  claim @fall == if @opened is some(opened) { opened.fall } else { @show.fall }
+  claim @lead_in
+    == if @opened is some(opened) and @fall is none {
+      opened.path.frames + @show.round.frames
     } else {
-      is_on_cue(beat, @show.round, frame)
+      0
+    }
+  // The part of a loop's film that repeats has just the round's frames.
+  claim @beats.size
+    == if @fall is some(fall) { fall.frame + aftermath } else { @lead_in + @show.round.frames }
+  // Until any fall, each frame has her doing what the opening or the round says.
+  claim if @opened is some(opened) { identical(opened.show, @show) }
+  claim every frame, beat in @beats {
+    if @fall is some(fall) and frame >= fall.frame {
+      beat.doing is :aghast
+    } else if @opened is some(opened) {
+      is_on_opening_cue(beat, opened, frame)
+    } else {
+      not beat.is_opening and is_on_cue(beat, @show.round, frame)
     }
   }
 
-pub fn Film.new(take show: Show) -> Film {
-  claim identical(result.show, old show)
-
-  var beats = first_beats(show, show.fall?.frame else show.round.frames)
-  if show.fall is none { return Film { show, beats } }
-
+fn add_aftermath(edit beats: List<Beat>) {
   stop = beats.last()?.stop else 0
+  is_opening = beats.last()?.is_opening else false
   for elapsed in 0..aftermath {
-    beats.push(Beat { stop, doing: :aghast, elapsed, length: aftermath })
+    beats.push(Beat { stop, doing: :aghast, elapsed, length: aftermath, is_opening })
+  }
+}
+
+pub fn Film.new(take show: Show) -> Film {
+  claim identical(result.show, old show) and result.opened is none
+
+  fall = show.fall
+  var beats = first_beats(show.round, fall?.frame else show.round.frames)
+  if fall is not none { add_aftermath(edit beats) }
+  Film { show, opened: none, fall, lead_in: 0, beats }
+}
+
+pub fn Film.from_bare_poles(opened: Opening) -> Film {
+  claim result.opened is some(filmed) and identical(filmed, opened)
+
+  (round, join_frame) = (opened.show.round, opened.path.frames)
+  count = opened.fall?.frame else (join_frame + 2 * round.frames)
+  var beats = first_beats(opened.path, min(count, join_frame), is_opening: true)
+  lap = first_beats(round, round.frames)
+  while beats.size < count {
+    beats.push(lap[(round.stops[opened.joins].start + beats.size - join_frame) % round.frames])
   }
 
-  Film { show, beats }
+  if opened.fall is not none { add_aftermath(edit beats) }
+  lead_in = if opened.fall is none { Size(join_frame + round.frames) } else { 0 }
+  Film { show: opened.show, opened, fall: opened.fall, lead_in, beats }
 }
 
 pub fn Film.length(self) -> Size { @beats.size }
 
+// Returns the plate at a beat's stop.
+pub fn Film.plate_at(self, beat: Beat) -> Size {
+  if beat.is_opening and @opened is some(opened) { return opened.path.stops[beat.stop].plate }
+  @show.round.stops[beat.stop].plate
+}
+
+// Returns the plate that she runs to from a beat's stop.
+pub fn Film.plate_after(self, beat: Beat) -> Size {
+  stops = @show.round.stops
+  if beat.is_opening and @opened is some(opened) {
+    return opened.path.stops.get(beat.stop + 1)?.plate else stops[opened.joins].plate
+  }
+
+  stops[next_index(beat.stop, stops.size)].plate
+}
+
 // Returns how much of its time a plate has used: 0 when it's just been spun, and 1 as it falls.
+// It's 0 until the end of a launch, too.
 pub fn Film.fades(self, plate: Size) -> List<F64> {
   lasts = @show.stage.plates[plate].lasts
 
   // A loop has no beginning, so a first pass finds how faded the plate is at the seam.
-  passes = if @show.fall is none { 2 } else { 1 }
+  passes = if @fall is none and @opened is none { 2 } else { 1 }
+  var is_launched = @opened is none
   var fade = 0.0, waited = 0, fades = List<F64>()
   for _ in 0..passes {
     fades = [fade]
     for beat in @beats {
-      if beat.doing is :spinning and @show.round.stops[beat.stop].plate == plate {
+      if beat.doing is :spinning and @plate_at(beat) == plate {
         left = beat.length - beat.elapsed
         fade *= F64(left - 1) / F64(left)
         waited = 0
-      } else if beat.doing is not :aghast {
+        is_launched = true
+      } else if is_launched and beat.doing is not :aghast {
         waited += 1
         fade = F64(waited) / F64(lasts)
       }
@@ -123,17 +198,18 @@ pub data Wobble { swing: F64, turn: F64 }
 fn turns_in_a_frame(fade: F64) -> F64 { (3.2 - 2.0 * fade) / F64(frames.per_second) }
 
 // A plate slows as it fades, and swings wider. Its rate is stretched a little, so that it makes a
-// whole number of turns and meets itself at the seam. `first_turn` is its angle there.
-pub fn wobbles(fades: [F64], first_turn: F64 = 0.0) -> List<Wobble> {
-  require fades.size >= 2
+// whole number of turns and meets itself at the seam. `first_turn` is its angle there. The frames
+// of a lead-in get the same stretch, so that its rate doesn't jump as they end.
+pub fn wobbles(fades: [F64], first_turn: F64 = 0.0, lead_in: Size = 0) -> List<Wobble> {
+  require fades.size >= lead_in + 2
 
   var turns: List<F64> = [0.0]
   for fade in fades[1..] { turns.push(turns[turns.size - 1] + turns_in_a_frame(fade)) }
 
-  total = turns[turns.size - 1]
+  total = turns[turns.size - 1] - turns[lead_in]
   whole = max(total.round(), 1.0)
   List.filled_by(fades.size, frame => Wobble {
     swing: 0.8 + 31.0 * fades[frame].pow(2.5),
-    turn: first_turn + turns[frame] / total * whole * tau,
+    turn: first_turn + (turns[frame] - turns[lead_in]) / total * whole * tau,
   })
 }

@@ -1,6 +1,6 @@
 import ./model
 import ./round { Bow, schedule }
-import ./samples { Sample, row }
+import ./samples { Life, Sample, row }
 import ./stage { Stage }
 
 fn film_of(stage: Stage, route: [Size], bow: Bow = round.no_bow) -> Film {
@@ -45,4 +45,35 @@ test "a wobble grows in each frame that she leaves it, and meets itself at the s
 test "a run that would take weeks is only filmed until a plate falls" {
   stage = Stage { ..row([(-1000, 25, 1), (1000, 50, 1)]), speed: 1 }
   expect film_of(stage, [0, 1]).length() == 26 + aftermath
+}
+
+test "an opening and the first lap play once, and each plate fades from the end of its launch" {
+  film = Film.from_bare_poles(opening.judge(samples.pair(14).show, [1, 0], 1))
+  expect film.lead_in == 25 + 19 and film.length() == 25 + 2 * 19
+  expect film.fades(0)[..23].all(fade => fade == 0.0) and film.fades(0)[23] == 1.0 / 17.0
+
+  // The second plate comes to the join more tired than it ever is again.
+  expect film.fades(1)[25] == 1.0 and film.fades(1)[44] == 0.9 and film.fades(1)[63] == 0.9
+}
+
+test "from bare poles, each frame has the model's plate in her hand, and the model's waits" (
+  sample: Sample,
+  limit: Life?,
+) {
+  act = sample.tidy(limit)
+  opened = sample.opening(act)
+  (stage, film) = (act.show.stage, Film.from_bare_poles(opened))
+  route = opened.path.stops.map(stop => stop.plate)
+  held = model.whole_act(stage, route, act.show.round.stops, opened.joins)
+  for plate in 0..stage.plates.size {
+    (fades, waited) = (film.fades(plate), model.waited_since_launch(held, plate))
+    for frame in 0..(film.fall?.frame else film.length()) {
+      beat = film.beats[frame]
+      expect (beat.doing is :spinning and film.plate_at(beat) == plate) == (held[frame] == plate)
+      if held[frame] == plate { continue }
+
+      used = waited[frame + 1].map(wait => F64(wait) / F64(stage.plates[plate].lasts))
+      expect fades[frame + 1] == (used else 0.0)
+    }
+  }
 }
