@@ -3,6 +3,7 @@ import markup
 import unicode
 import ./film { Film }
 import ./frames { seconds }
+import ./opening { Opening }
 import ./poles
 import ./round { Bow }
 import ./smil { Point, number }
@@ -95,16 +96,49 @@ fn gap_band(film: Film, gap: Bow, bottom: Int) -> Html {
     """
 }
 
+fn playhead_line(x: F64, bottom: Int) -> Html {
+  "<path d=\"M{x} {top}V{bottom}\" stroke=\"#fff\" stroke-width=\"2\"/>"
+}
+
+// After an opening, the playhead starts where she joins the lap, and stops at any fall. An
+// animation can't jump back partway through, so it sweeps on, and each lap shows a line that's
+// further behind.
+fn joining_playhead(film: Film, opened: Opening, lap: Film, bottom: Int) -> Html {
+  (joined, end) = (opened.path.frames, film.fall?.frame else film.length())
+  if end <= joined { return "" }
+
+  start = lap.show.round.stops[opened.joins].start
+  places = List.filled_by(film.length() + 1, frame => start + frame.clamp(joined, end) - joined)
+  lines = List.filled_by(places[end] / lap.length() + 1, laps => {
+    is_shown = List.filled_by(
+      film.length(),
+      frame => frame >= joined and places[frame] / lap.length() == laps,
+    )
+    smil.shown(is_shown, playhead_line(F64(-laps) * span, bottom), film.lead_in)
+  })
+
+  smil.moved(places.map(place => Point { x: x_at(lap, place), y: 0.0 }), "{lines}", film.lead_in)
+}
+
+// With an opening, the chart is still the round's.
 pub fn draw(film: Film, gap: Bow?) -> Html {
+  bottom = rows_end(film)
+  if film.opened is some(opened) {
+    lap = Film(film.show)
+    return with_playhead(lap, gap, joining_playhead(film, opened, lap, bottom))
+  }
+
+  sweep = List.filled_by(film.length() + 1, frame => Point { x: x_at(film, frame), y: 0.0 })
+  with_playhead(film, gap, smil.moved(sweep, playhead_line(0.0, bottom)))
+}
+
+fn rows_end(film: Film) -> Int { top + film.show.stage.plates.size * row_height + 4 }
+
+fn with_playhead(film: Film, gap: Bow?, playhead: Html) -> Html {
   count = film.show.stage.plates.size
-  bottom = top + count * row_height + 4
+  bottom = rows_end(film)
   band: Html = if gap is some(longest) { gap_band(film, longest, bottom) } else { "" }
   rows = List.filled_by(count, plate => row(film, Size(plate)))
-  playhead = smil.moved(
-    List.filled_by(film.length() + 1, frame => Point { x: x_at(film, frame), y: 0.0 }),
-    "<path d=\"M0 {top}V{bottom}\" stroke=\"#fff\" stroke-width=\"2\"/>",
-  )
-
   """
     <g font-size="13" fill="#cfc4e6">
     {band}{rows}<g id="playhead">{playhead}</g>

@@ -192,6 +192,21 @@ pub fn Film.fades(self, plate: Size) -> List<F64> {
   fades
 }
 
+// A plate appears in the first frames of its launch, or in all of them if it has fewer than this.
+const appearing = 12
+
+// Returns how far a plate has appeared: 0 on a bare pole, and 1 once it's there. Returns none if
+// the film has no launches.
+pub fn Film.presence(self, plate: Size) -> List<F64>? {
+  if @opened is none { return none }
+
+  launch = @beats.find_where(beat => beat.doing is :spinning and @plate_at(beat) == plate)
+  length = F64(min(@show.stage.plates[plate].launch, appearing))
+  List.filled_by(@length() + 1, frame => {
+    if launch is some(start) { (F64(frame - start) / length).clamp(0.0, 1.0) } else { 0.0 }
+  })
+}
+
 // `swing` is how far the plate tilts, in degrees, and `turn` is how far it has spun, in radians.
 pub data Wobble { swing: F64, turn: F64 }
 

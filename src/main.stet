@@ -47,7 +47,7 @@ fn write(act: search.Act, opened: Opening?, out: cli.File?) {
       and ((io.write_stdout returned _) or (Stderr.write returned :done))
   }
 
-  svg = picture.draw(act)
+  svg = picture.draw(act, opened)
   io.save_or_print(out?.path(), add => add(svg))
   sheet = cues.sheet(act, opened)
   if not is_stdout(out) {

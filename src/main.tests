@@ -158,6 +158,9 @@ fn expect_opening(
     expect run_command("- -o a.svg{options}", input: stage) == CommandResult { stdout: round_sheet }
     expect run_command("- -o a.svg --opening{options}", input: stage)
       == CommandResult { exit_code, stdout: "{round_sheet}\n{opening_sheet}" }
+
+    // The picture is headed by the opening's sum, or else by the fall.
+    expect read_file("a.svg")?.contains(">{opening_sheet.lines()[1]}<") == true
   })
 }
 

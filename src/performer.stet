@@ -3,7 +3,7 @@ import markup
 import ./film { Beat, Film }
 import ./frames
 import ./pose { Pose }
-import ./round { Bow, next_index }
+import ./round { Bow }
 import ./smil { Point, number }
 import ./view { Place, View }
 
@@ -11,8 +11,8 @@ import ./view { Place, View }
 pub data Stance { place: Place, facing: F64, pose: Pose }
 
 // She works each pole from its left, and just in front of it.
-fn place_at(film: Film, view: View, stop: Size) -> Place {
-  pole = view.place(film.show.stage.plates[film.show.round.stops[stop].plate].spot)
+fn place_at(film: Film, view: View, plate: Size) -> Place {
+  pole = view.place(film.show.stage.plates[plate].spot)
   Place { ..pole, point: Point { x: pole.point.x - 26.0 * pole.size, y: pole.point.y + 1.0 } }
 }
 
@@ -24,7 +24,7 @@ fn bow_facing(place: Place) -> F64 {
 fn mix(from: F64, to: F64, share: F64) -> F64 { from + (to - from) * share }
 
 fn stance(film: Film, view: View, beat: Beat, before: Stance?) -> Stance {
-  here = place_at(film, view, beat.stop)
+  here = place_at(film, view, film.plate_at(beat))
   held = pose.during(beat)
   match beat.doing {
     :spinning => Stance { place: here, facing: 1.0, pose: held }
@@ -35,7 +35,7 @@ fn stance(film: Film, view: View, beat: Beat, before: Stance?) -> Stance {
       pose: held,
     }
     :running => {
-      next = place_at(film, view, next_index(beat.stop, film.show.round.stops.size))
+      next = place_at(film, view, film.plate_after(beat))
       share = F64(beat.elapsed) / F64(beat.length)
       point = Point {
         x: mix(here.point.x, next.point.x, share),
@@ -52,28 +52,44 @@ fn stance(film: Film, view: View, beat: Beat, before: Stance?) -> Stance {
 pub fn stances(film: Film, view: View) -> List<Stance> {
   var all = List<Stance>()
   for beat in film.beats { all.push(stance(film, view, beat, all.last())) }
-  all.push(if film.show.fall is none { all[0] } else { all[all.size - 1] })
+  all.push(if film.fall is none { all[film.lead_in] } else { all[all.size - 1] })
   all
 }
 
-fn leg(poses: [Pose], side: Size) -> Html {
+fn leg(poses: [Pose], side: Size, lead_in: Size) -> Html {
   color = if side == 0 { "#fff1e0" } else { "#d3bfc4" }
-  shin = smil.turned(poses.map(held => held.knees[side]), """
-    <path d="M0 0V21" stroke="{color}" stroke-width="5.5"/><path d="M0 22H6" stroke="#e0284a" stroke-width="5"/>
-    """)
-  smil.turned(poses.map(held => held.hips[side]), """
-    <path d="M0 0V23" stroke="{color}" stroke-width="7"/><g transform="translate(0 23)">{shin}</g>
-    """)
+  shin = smil.turned(
+    poses.map(held => held.knees[side]),
+    """
+      <path d="M0 0V21" stroke="{color}" stroke-width="5.5"/><path d="M0 22H6" stroke="#e0284a" stroke-width="5"/>
+      """,
+    lead_in,
+  )
+  smil.turned(
+    poses.map(held => held.hips[side]),
+    """
+      <path d="M0 0V23" stroke="{color}" stroke-width="7"/><g transform="translate(0 23)">{shin}</g>
+      """,
+    lead_in,
+  )
 }
 
-fn arm(poses: [Pose], side: Size) -> Html {
+fn arm(poses: [Pose], side: Size, lead_in: Size) -> Html {
   color = if side == 0 { "#e9ac7e" } else { "#c48a62" }
-  forearm = smil.turned(poses.map(held => held.elbows[side]), """
-    <path d="M0 0V14" stroke="{color}" stroke-width="4.5"/><circle cy="16" r="3.4" fill="#fff"/>
-    """)
-  whole = smil.turned(poses.map(held => held.shoulders[side]), """
-    <path d="M0 0V15" stroke="{color}" stroke-width="5"/><g transform="translate(0 15)">{forearm}</g>
-    """)
+  forearm = smil.turned(
+    poses.map(held => held.elbows[side]),
+    """
+      <path d="M0 0V14" stroke="{color}" stroke-width="4.5"/><circle cy="16" r="3.4" fill="#fff"/>
+      """,
+    lead_in,
+  )
+  whole = smil.turned(
+    poses.map(held => held.shoulders[side]),
+    """
+      <path d="M0 0V15" stroke="{color}" stroke-width="5"/><g transform="translate(0 15)">{forearm}</g>
+      """,
+    lead_in,
+  )
   "<g transform=\"translate(0 -27)\">{whole}</g>"
 }
 
@@ -90,22 +106,24 @@ const trunk: Html = """
   <path d="M5 -39.5H8" stroke="#b3233a" stroke-width="1.5"/>
   """
 
-pub fn draw(all: [Stance]) -> Html {
+pub fn draw(all: [Stance], lead_in: Size) -> Html {
   poses = all.map(now => now.pose)
-  body = smil.turned(poses.map(held => held.lean), "{arm(poses, 1)}{trunk}{arm(poses, 0)}")
+  upper: Html = "{arm(poses, 1, lead_in)}{trunk}{arm(poses, 0, lead_in)}"
+  body = smil.turned(poses.map(held => held.lean), upper, lead_in)
+  whole: Html = "{leg(poses, 1, lead_in)}{leg(poses, 0, lead_in)}{body}"
   hips = poses.map(held => Point { x: 0.0, y: -47.0 - held.hop })
   figure: Html = """
     <ellipse rx="62" ry="17" fill="url(#light)"/><ellipse rx="15" ry="4" fill="#000" opacity="0.25"/>
-    <g stroke-linecap="round">{smil.moved(hips, "{leg(poses, 1)}{leg(poses, 0)}{body}")}</g>
+    <g stroke-linecap="round">{smil.moved(hips, whole, lead_in)}</g>
     """
   scales = all.map(now => Point { x: now.place.size * now.facing, y: now.place.size })
-  smil.moved(all.map(now => now.place.point), smil.scaled(scales, figure))
+  smil.moved(all.map(now => now.place.point), smil.scaled(scales, figure, lead_in), lead_in)
 }
 
 // Chalks her route on the floor.
 pub fn route(film: Film, view: View) -> Html {
-  corners = List.filled_by(film.show.round.stops.size, stop => {
-    point = place_at(film, view, Size(stop)).point
+  corners = film.show.round.stops.map(stop => {
+    point = place_at(film, view, stop.plate).point
     "{number(point.x)} {number(point.y)}"
   })
 
@@ -118,7 +136,7 @@ pub fn route(film: Film, view: View) -> Html {
 pub fn bow_mark(film: Film, view: View, gap: Bow) -> Html {
   if gap.frames == 0 { return "" }
 
-  place = place_at(film, view, gap.after)
+  place = place_at(film, view, film.show.round.stops[gap.after].plate)
 
   // The words go on the side that she bows to. On the right, they have to clear the pole.
   (cheer_x, label_x) = if bow_facing(place) < 0.0 { (-36, -80) } else { (92, 100) }
@@ -128,6 +146,6 @@ pub fn bow_mark(film: Film, view: View, gap: Bow) -> Html {
   place.draw("""
     <path transform="scale(1.25 0.45)" d="M0 -26L7 -9L25 -8L11 4L15 21L0 12L-15 21L-11 4L-25 -8L-7 -9Z" fill="#ffd23f"/>
     <text x="{label_x}" y="4" font-size="12" font-style="italic" fill="#ffd23f" text-anchor="middle">{frames.seconds(gap.frames)} s to bow</text>
-    {smil.shown(film.beats.map(beat => beat.doing is :bowing), cheer)}
+    {smil.shown(film.beats.map(beat => beat.doing is :bowing), cheer, film.lead_in)}
     """)
 }

@@ -1,5 +1,8 @@
 import html
-import ./samples { Sample, row }
+import ./frames
+import ./model
+import ./opening_search
+import ./samples { Life, Sample, pair, row, trio }
 import ./stage { Spot, Stage }
 import ./viewer { Screen }
 
@@ -118,4 +121,189 @@ test "she stays in the picture, from her plume to her hands" (sample: Sample) {
 test "no words run off the picture" (sample: Sample) {
   name = each("P", "Great Grandmother's Willow Pattern", "おばあさんの青い柳模様の大きな皿")
   expect Screen(draw(spread_out(sample, name))).cut_words() == []
+}
+
+// An act from bare poles, with its picture, and the plate that the model has in her hand.
+data Viewing { act: Act, opened: Opening, svg: Text, screen: Screen, held: List<Size?> }
+
+fn Viewing.new(act: Act, opened: Opening) -> Viewing {
+  route = opened.path.stops.map(stop => stop.plate)
+  held = model.whole_act(act.show.stage, route, act.show.round.stops, opened.joins)
+  svg = draw(act, opened)
+  Viewing { act, opened, svg, screen: Screen(svg), held }
+}
+
+// Three laps take in the first, the one that repeats and its first repeat.
+fn Viewing.end(self) -> Int { @opened.fall?.frame else @held.size }
+
+// Returns an opening that joins partway through the lap, ones that drop a plate before the join and
+// after both the join and the seam, and the sample's.
+fn viewings(sample: Sample, limit: Life?) -> List<Viewing> {
+  past_seam = opening.judge(trio().show, [2, 1, 0, 1, 0], 3)
+  expect past_seam.path.frames == 37 and past_seam.fall?.frame == 73
+  act = sample.tidy(limit)
+  [
+    Viewing(pair(14), opening.judge(pair(14).show, [1, 0], 1)),
+    Viewing(pair(15), opening.judge(pair(15).show, [1, 0], 1)),
+    Viewing(trio(), past_seam),
+    Viewing(act, sample.opening(act)),
+    Viewing(act, opening_search.plan(act.show)),
+  ]
+}
+
+test "an opening and its first lap play once, and lead without a jump into a lap that repeats" (
+  sample: Sample,
+  limit: Life?,
+) {
+  for seen in viewings(sample, limit) {
+    if seen.opened.fall is not none { continue }
+
+    lap = seen.act.show.round.frames
+    lead_in = "{frames.seconds(seen.held.size - 2 * lap)}s"
+    expect not seen.svg.contains("NaN") and not seen.svg.contains("Infinity")
+    for both in animations(seen.svg).chunks(2) {
+      [once, repeated] = both else panic("they come in pairs")
+      expect attribute(once, "dur") == lead_in and attribute(repeated, "begin") == lead_in
+      expect once.get("begin") is none and once.get("repeatcount") is none
+      expect attribute(repeated, "dur") == "{frames.seconds(lap)}s"
+      expect attribute(repeated, "repeatcount") == "indefinite"
+    }
+
+    for both in animations(seen.svg.cut_text(`<g id="playhead">`).0).chunks(2) {
+      if both[0].get("keytimes") is not none { continue }
+      values = attribute(both[1], "values").split(';').list()
+      expect attribute(both[0], "values").split(';').last() == values[0]
+      expect is_same_pose(both[1], values[0], values[values.size - 1])
+    }
+  }
+}
+
+test "the opening's sum is the heading until she joins, and then the round's is" {
+  screen = Screen(draw(pair(14), opening.judge(pair(14).show, [1, 0], 1)))
+  [before] = screen.saying("Opening: 6 running + 19 launching + 0 spinning = 25 frames (1.00 s)")
+    else panic("one")
+  [after] =
+    screen.saying("6 running + 3 spinning + 10 bowing = 19 frames (0.76 s)") else panic("one")
+  for frame in 0..120 {
+    expect screen.is_shown(before, frame) == (frame < 25)
+      and screen.is_shown(after, frame) == (frame >= 25)
+  }
+}
+
+test "each plate appears during its launch, and then wobbles and glows by its true wait" (
+  sample: Sample,
+  limit: Life?,
+) {
+  for seen in viewings(sample, limit) {
+    screen = seen.screen
+    for index, plate in seen.act.show.stage.plates {
+      pole = screen.pole(index)
+      face = screen.parent(screen.one("r", "34", inside: pole))
+      dish = screen.parent(face)
+      tilt = screen.parent(dish)
+      whole = screen.parent(screen.parent(tilt))
+      sway = screen.parent(screen.one("stroke", "#f1d9a7", inside: pole))
+      glow = screen.parent(screen.parent(screen.one("fill", "url(#alarm)", inside: pole)))
+      launch = seen.held.find(index) else panic("it's launched")
+      for frame, waited in model.waited_since_launch(seen.held, index)[..seen.end()] {
+        expect (screen.value(whole, frame) > 0.0) == (frame > launch)
+        if frame >= launch + plate.launch { expect screen.value(whole, frame) == 1.0 }
+        if frame <= launch { expect screen.value(sway, frame) == 0.0 }
+        if frame <= launch + plate.launch { expect screen.value(glow, frame) == 0.0 }
+        wait = waited else continue
+        if wait == 0 { continue }
+
+        used = F64(wait) / F64(plate.lasts)
+        expect (screen.value(glow, frame) > 0.0) == (used > 0.85)
+
+        // Its openness is rounded to 0.01, so its swing is only known to within 0.76 degrees.
+        center = screen.at(dish, frame)
+        openness = screen.at(dish, frame, y: 1.0).distance(center)
+          / screen.at(dish, frame, x: 1.0).distance(center)
+        swing = screen.value(tilt, frame).hypot((openness - 0.3) * 150.0)
+        expect (swing - 0.8 - 31.0 * used.pow(2.5)).abs() < 0.76
+      }
+    }
+  }
+}
+
+test "from bare poles she's at each plate that she holds, runs steadily between, and is cheered on cue" (
+  sample: Sample,
+  limit: Life?,
+) {
+  for seen in viewings(sample, limit) {
+    (screen, round, joined) = (seen.screen, seen.act.show.round, seen.opened.path.frames)
+    (feet, cheers) = (screen.feet(), screen.saying("Brava!"))
+    copies = screen.all("href", "#performer")
+    stands = List.filled_by(
+      seen.act.show.stage.plates.size,
+      plate => screen.at(screen.pole(Size(plate)), 0, x: -26.0),
+    )
+
+    // `left` is the frame at which she last set off, from the pole `from`.
+    var from: Size = 0, left = 0
+    for frame in 0..seen.end() {
+      expect copies.count(one => screen.is_shown(one, frame)) == 1
+      in_lap = (round.stops[seen.opened.joins].start + frame - joined).floor_mod(round.frames)
+      is_bowing =
+        frame >= joined and round.stops.any(stop => stop.lets_go() <= in_lap < stop.sets_off())
+      expect cheers.any(cheer => screen.is_shown(cheer, frame)) == is_bowing
+
+      from = seen.held[frame] else from
+      if seen.held[frame] is not none or is_bowing { left = frame + 1 }
+      arrives = frame + (seen.held[frame..].find_where(hand => hand is not none) else break)
+      to = seen.held[arrives] else from
+      share = if frame < left { 0.0 } else { F64(frame - left) / F64(arrives - left) }
+      x = stands[from].x + (stands[to].x - stands[from].x) * share
+      y = stands[from].y + (stands[to].y - stands[from].y) * share + 1.0
+      expect screen.at(feet, frame).distance(viewer.Pixel { x, y }) < 0.3
+    }
+  }
+}
+
+test "the chart stays the round's, and its playhead follows her from the join" (
+  sample: Sample,
+  limit: Life?,
+) {
+  for seen in viewings(sample, limit) {
+    charts = [seen.svg, draw(seen.act)].map(svg => {
+      (svg.cut_text(`<g font-size="13" fill="#cfc4e6">`).1 else "").cut_text(`<g id="playhead">`).0
+    })
+
+    expect charts[0] == charts[1] and charts[0] != ""
+
+    (screen, round, joined) = (seen.screen, seen.act.show.round, seen.opened.path.frames)
+    lines = screen.all("stroke", "#fff", inside: screen.one("id", "playhead"))
+    for frame in 0..(if seen.opened.fall is none { seen.end() } else { screen.frames }) {
+      shown = lines.filter(line => screen.is_shown(line, frame))
+      expect shown.size == if frame >= joined and seen.end() > joined { 1 } else { 0 }
+      line = shown.first() else continue
+
+      // This is its place halfway through the frame, since it jumps as some begin.
+      played = min(F64(frame) + 0.5, F64(seen.end())) - F64(joined)
+      in_lap = (F64(round.stops[seen.opened.joins].start) + played) % F64(round.frames)
+      x = screen.at(line, frame, x: screen.corners(line)[0].x, share: 0.5).x
+      expect (x - 130.0 - 700.0 * in_lap / F64(round.frames)).abs() < 0.06
+    }
+  }
+}
+
+test "a failed opening says so, and ends as any failed attempt does" (
+  sample: Sample,
+  limit: Life?,
+) {
+  for seen in viewings(sample, limit) {
+    expect seen.svg.count("CRASH!") == if seen.opened.fall is none { 0 } else { 1 }
+    fall = seen.opened.fall else continue
+
+    expect_length(seen.svg, fall.frame + 75)
+    expect seen.svg.contains(">No opening found<")
+      and seen.svg.contains("plain attempt, P{fall.plate} falls at")
+    face = seen.screen.one("r", "34", inside: seen.screen.pole(fall.plate))
+    feet = seen.screen.feet()
+    for frame in fall.frame..seen.screen.frames {
+      expect seen.screen.is_shown(face, frame) == (frame < fall.frame + 14)
+      expect seen.screen.at(feet, frame) == seen.screen.at(feet, fall.frame - 1)
+    }
+  }
 }

@@ -28,8 +28,8 @@ fn face(plate: Size) -> Html {
     """
 }
 
-fn wobbling_plate(plate: Size, seen: [Wobble]) -> Html {
-  spinning = smil.turned(seen.map(wobble => wobble.turn.to_degrees()), face(plate))
+fn wobbling_plate(plate: Size, seen: [Wobble], lead_in: Size) -> Html {
+  spinning = smil.turned(seen.map(wobble => wobble.turn.to_degrees()), face(plate), lead_in)
 
   // The plate's low side travels round it. So it tips sideways, and a quarter of a turn later it
   // tips toward the audience and shows more of its face.
@@ -37,7 +37,8 @@ fn wobbling_plate(plate: Size, seen: [Wobble]) -> Html {
   dish: Html = """
     <circle cy="11" r="32" fill="#9d93ad"/>{spinning}
     """
-  smil.turned(seen.map(wobble => wobble.swing * wobble.turn.sin()), smil.scaled(openings, dish))
+  tilts = seen.map(wobble => wobble.swing * wobble.turn.sin())
+  smil.turned(tilts, smil.scaled(openings, dish, lead_in), lead_in)
 }
 
 fn alarm(height: F64) -> Html {
@@ -63,15 +64,22 @@ pub fn draw(film: Film, plate: Size, place: Place) -> Html {
   fades = film.fades(plate)
 
   // Each plate has its own angle at the seam, or they'd give it away by lining up there.
-  seen = wobbles(fades, F64(plate * 137 % 360).to_radians())
+  seen = wobbles(fades, F64(plate * 137 % 360).to_radians(), film.lead_in)
   height = pole_height(plate)
   var sways = seen.map(wobble => -wobble.swing / 11.0 * wobble.turn.sin())
   var danger = fades.map(fade => max(fade - alarming, 0.0) / (1.0 - alarming))
   var top: Html = """
-    <g transform="translate(0 {number(-height - 3.0)})">{wobbling_plate(plate, seen)}</g>
+    <g transform="translate(0 {number(-height - 3.0)})">{wobbling_plate(plate, seen, film.lead_in)}</g>
     """
 
-  if film.show.fall is some(fall) and fall.plate == plate {
+  if film.presence(plate) is some(shares) {
+    top = smil.faded(shares, top, film.lead_in)
+
+    // A bare pole stands still.
+    for frame, share in shares { sways[frame] *= share }
+  }
+
+  if film.fall is some(fall) and fall.plate == plate {
     top = crash.draw(film, fall, top, height, color(plate))
 
     // The pole comes to rest once it's bare.
@@ -81,11 +89,15 @@ pub fn draw(film: Film, plate: Size, place: Place) -> Html {
     }
   }
 
-  swaying = smil.turned(sways, """
-    <path d="M0 0V{number(-height)}" stroke="#f1d9a7" stroke-width="2.6"/>{top}
-    """)
+  swaying = smil.turned(
+    sways,
+    """
+      <path d="M0 0V{number(-height)}" stroke="#f1d9a7" stroke-width="2.6"/>{top}
+      """,
+    film.lead_in,
+  )
   place.draw("""
-    {smil.faded(danger.map(share => share.sqrt()), alarm(height))}
+    {smil.faded(danger.map(share => share.sqrt()), alarm(height), film.lead_in)}
     <ellipse cy="2" rx="22" ry="6" fill="#000" opacity="0.25"/>
     {swaying}
     <path d="M-13 1Q0 7 13 1L3 -13H-3Z" fill="{color(plate)}"/>

@@ -40,9 +40,12 @@ fn Animation.progress(self, frame: Int) -> Int {
   if @tag.get("repeatcount") == "indefinite" { (elapsed - 1) % @length + 1 } else { @length }
 }
 
-fn Animation.value(self, frame: Int) -> List<F64> {
+fn Animation.value(self, frame: Int, share: F64 = 0.0) -> List<F64> {
   if @values.size != @length + 1 { panic("expected a value for each frame and the end") }
-  @values[@progress(frame)]
+  if share == 0.0 { return @values[@progress(frame)] }
+
+  (from, to) = (@values[@progress(frame + 1) - 1], @values[@progress(frame + 1)])
+  List.filled_by(from.size, i => from[i] + (to[i] - from[i]) * share)
 }
 
 // Returns the animation that's in charge, which is the last to have begun.
@@ -138,13 +141,20 @@ fn transformed(point: Pixel, kind: Str, by: [F64]) -> Pixel {
   }
 }
 
-// Returns where a point of an element is as a frame begins.
-pub fn Screen.at(self, node: Size, frame: Int, x: F64 = 0.0, y: F64 = 0.0) -> Pixel {
+// Returns where a point of an element is as a frame begins, or a share of the way through it.
+pub fn Screen.at(
+  self,
+  node: Size,
+  frame: Int,
+  x: F64 = 0.0,
+  y: F64 = 0.0,
+  share: F64 = 0.0,
+) -> Pixel {
   var point = Pixel { x, y }
   for outer in @lineage(node) {
     group = @nodes[outer]
     if group.animation(frame) is some(animation) and animation.tag.get("type") is some(kind) {
-      point = transformed(point, kind, animation.value(frame))
+      point = transformed(point, kind, animation.value(frame, share))
     } else if group.tag.get("transform") is some(steps) {
       for step in steps.split(')').list().reversed() {
         if step.trim().cut('(') is (kind, some(by)) {
