@@ -148,6 +148,9 @@ pub fn Opening.totals(self) -> Totals {
 
   var totals = Totals { running: 0, launching: 0, spinning: 0 }
   for i, stop in @path.stops {
+    invariant totals.running + totals.launching + totals.spinning
+      == (@path.stops.get(i)?.start else @path.frames)
+
     totals.running += stop.run
     if @is_launch(i) { totals.launching += stop.spin } else { totals.spinning += stop.spin }
   }

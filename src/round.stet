@@ -122,6 +122,16 @@ pub fn schedule_opening(stage: Stage, route: [Size], joining: Size) -> Round {
 
   var stops = List<Stop>(), clock = 0
   for i, plate in route {
+    invariant stops.size == i
+    invariant if i == 0 { clock == 0 } else { stops[0].start == 0 and stops[i - 1].end() == clock }
+    invariant every k in 0..i {
+      times = stage.plates[route[k]]
+      stops[k].plate == route[k]
+        and stops[k].bow == 0
+        and stops[k].spin == (if route[..k].has(route[k]) { times.spin } else { times.launch })
+        and stops[k].run == stage.run(route[k], route.get(k + 1) else joining)
+    }
+
     stop = Stop {
       plate,
       start: clock,
