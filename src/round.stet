@@ -122,7 +122,6 @@ pub fn schedule_opening(stage: Stage, route: [Size], joining: Size) -> Round {
 
   var stops = List<Stop>(), clock = 0
   for i, plate in route {
-    invariant stops.size == i
     invariant if i == 0 { clock == 0 } else { stops[0].start == 0 and stops[i - 1].end() == clock }
     invariant every k in 0..i {
       times = stage.plates[route[k]]

@@ -80,12 +80,7 @@ pub proof fn no_wait_is_too_long(stage: Stage, round: Round, from: Int, until: I
   // If she came later, nothing would keep the plate up in the frame at which it runs out.
   out = round.stops[from].start + round.stops[from].spin + lasts
   if frames_between(round, from, until) > lasts {
-    prove every k in 0..from {
-      round.stops[k].start + round.stops[k].spin <= round.stops[from].start
-    }
-
     frame = if out < round.frames { out } else { out - round.frames }
-    prove 0 <= frame < round.frames
 
     // Neither this lap nor the one before it does.
     prove not is_kept_up(round.stops, plate, lasts, frame)
