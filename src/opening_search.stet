@@ -209,6 +209,11 @@ fn Search.make_pass(edit self, edit pass: Pass, joins: [Position], limit: Int) {
   }
 }
 
+// Past 100 plates the limit grows, as the round's search does, or not even one pass would finish.
+fn work_limit(stage: Stage, settings: Settings) -> Int {
+  settings.opening_budget * settings.effort * max(stage.plates.size.pow(3) / 1_000_000, 1)
+}
+
 // Returns the best opening that it finds for an endless show, or else the plain attempt.
 pub fn plan(show: Show, settings: Settings = Settings {}) -> Opening {
   claim identical(result.show, show)
@@ -222,7 +227,7 @@ pub fn plan(show: Show, settings: Settings = Settings {}) -> Opening {
 
   joins = List.filled_by(show.round.stops.size, stop => at_join(show, Size(stop)))
   is_exact = show.stage.plates.size <= exact_plates
-  limit = if is_exact { Int.max_value() } else { settings.opening_budget * settings.effort }
+  limit = if is_exact { Int.max_value() } else { work_limit(show.stage, settings) }
   var width = if is_exact { Int.max_value() } else { 1 }
   while search.work < limit {
     began = search.work

@@ -75,3 +75,9 @@ test "a search that's cut short still gives the plain attempt as an opening, if 
   found = plan(show, Settings { opening_budget: 0 })
   expect found.fall is none and found.route() == [4, 3, 2, 1, 0]
 }
+
+test "a stage of hundreds of plates gets more work" {
+  settings = Settings { opening_budget: 10, effort: 2 }
+  expect work_limit(row([(0, 9, 1); 5]), settings) == 20
+  expect work_limit(row([(0, 9, 1); 300]), settings) == 540
+}
