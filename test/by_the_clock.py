@@ -10,7 +10,7 @@ import xml.etree.ElementTree as xml
 from collections import namedtuple
 from fractions import Fraction
 
-Plate = namedtuple("Plate", "x y lasts spin")
+Plate = namedtuple("Plate", "x y lasts spin launch", defaults=[None])
 SPEED = Fraction(7, 2)
 FRAME = Fraction(1, 25)
 
@@ -18,7 +18,8 @@ FRAME = Fraction(1, 25)
 def run(plates, options=(), exit_code=0):
     stage = f"speed {float(SPEED)}\n"
     for i, plate in enumerate(plates):
-        stage += "plate P{} at {:.3f} {:.3f} lasts {:.3f} spin {:.3f}\n".format(i, *map(float, plate))
+        stage += "plate P{} at {:.3f} {:.3f} lasts {:.3f} spin {:.3f}".format(i, *map(float, plate[:4]))
+        stage += f" launch {float(plate.launch):.3f}\n" if plate.launch else "\n"
     command = [os.environ["PROGRAM"], "-", "-o", "loop.svg", *options]
     result = subprocess.run(command, input=stage, capture_output=True, text=True)
     assert result.returncode == exit_code, stage + result.stdout + result.stderr
@@ -88,6 +89,46 @@ def check(plates, bow_limit=None):
     assert {Fraction(duration[:-1]) for duration in durations} == {total * FRAME}
 
 
+# Plays the opening and two laps, and checks that the sheet names the first plate to fall, if one does.
+def check_opening(plates, launch, exit_code=0):
+    plates = [plate._replace(launch=Fraction(launch)) for plate in plates]
+    round_sheet = run(plates)
+    sheet = run(plates, ["--opening"], exit_code)
+    assert sheet.startswith(round_sheet + "\n")
+    sheet = sheet[len(round_sheet) :]
+    lap, opening = read_stops(round_sheet), read_stops(sheet)
+    assert {plate for _, plate, _ in opening} == set(range(len(plates)))
+    if exit_code == 0:
+        joins = [start for start, _, _ in lap].index(int(re.search(r"its frame (\d+)", sheet)[1]))
+    else:
+        joins = len(opening) % len(lap)
+        assert [stop[1] for stop in opening] == [stop[1] for stop in lap[: len(opening)]]
+
+    stops = opening + (lap[joins:] + lap[:joins]) * 2
+    frame, let_go, falls = 0, {}, []
+    for i, (start, index, parts) in enumerate(stops[:-1]):
+        plate, following = plates[index], plates[stops[i + 1][1]]
+        assert index != stops[i + 1][1] and (i >= len(opening) or (start, len(parts)) == (frame, 2))
+        if (frame - let_go.get(index, frame)) * FRAME > plate.lasts:
+            falls.append((let_go[index] + plate.lasts // FRAME, index))
+        assert parts[0] * FRAME >= (plate.spin if index in let_go else plate.launch)
+        reach = parts[-1] * FRAME * SPEED
+        assert reach**2 >= (plate.x - following.x) ** 2 + (plate.y - following.y) ** 2
+        let_go[index] = frame + parts[0]
+        frame += sum(parts)
+
+    total = sum(sum(parts) for _, _, parts in opening)
+    assert f"= {total:,} frames" in sheet
+    said = re.search(r"P(\d+) falls at ([\d.]+) s", sheet)
+    assert min(falls, default=None) == (said and (Fraction(said[2]) / FRAME, int(said[1])))
+    assert bool(said) == (exit_code == 1)
+    if exit_code == 0:
+        lap_frames = sum(sum(parts) for _, _, parts in lap)
+        repeating = [node for node in xml.parse("loop.svg").iter() if node.get("repeatCount")]
+        timings = {(Fraction(node.get("begin")[:-1]), Fraction(node.get("dur")[:-1])) for node in repeating}
+        assert timings == {((total + lap_frames) * FRAME, lap_frames * FRAME)}
+
+
 def random_plates(count, rng):
     def between(low, high):
         return Fraction(rng.randint(low, high), 1000)
@@ -118,3 +159,9 @@ for count in [3, 5, 6, 7, 8, 10, 12]:
 check(random_plates(108, rng))
 check(random_plates(9, rng), bow_limit="2.519")
 check_failure([plate._replace(lasts=round(plate.lasts / 25, 3)) for plate in random_plates(12, rng)])
+
+# The larger two have to return to plates between launches.
+for count, weaker in [(10, 5), (20, 3), (108, 1)]:
+    plates = [plate._replace(lasts=round(plate.lasts / weaker, 3)) for plate in random_plates(count, rng)]
+    check_opening(plates, launch="3.01")
+check_opening(random_plates(20, rng), launch="200", exit_code=1)
