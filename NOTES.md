@@ -1,7 +1,7 @@
 # Notes
 
 ## Open questions about the spec
-- **May she spin plates again between the last launch and the join?** We take it that she may, since some stages have no opening otherwise. Only the plain attempt has to join straight after its last launch.
+- **May she spin plates again between the last launch and the join?** We take "with all launched" to allow it, since that's sometimes the quickest opening, or the only one. It decided the answer on 72 of 2,477 random stages of up to four plates. Only the plain attempt has to join straight after its last launch.
 - **Which chart goes with a plain attempt that fails?** We keep the round's, with no cross on it. Its playhead appears only if she joins before the fall, and stops at the fall.
 
 ## Rules that must always hold

@@ -7,26 +7,43 @@ SVG loop, with the near disasters left in. It also prints a cue sheet for the pe
     out/plates examples/matinee.stage -o matinee.svg             # then open it in a browser
     out/plates examples/matinee.stage --bow 2s > short-bow.svg   # the cue sheet goes to standard error
     out/plates examples/tired.stage -o tired.svg                 # no route: shows the plate that falls
+    out/plates examples/matinee.stage --opening -o opening.svg   # starts from bare poles
 
 A stage file gives her speed, and a line for each plate. `#` starts a comment.
 
     speed 2                                       # metres a second
     plate Saucer      at 0 0  lasts 4   spin 0.4  # metres right and back, and then seconds
-    plate Big Platter at 2 0  lasts 10  spin 1
+    plate Big Platter at 2 0  lasts 10  spin 1 launch 3
 
 The picture runs at 25 frames a second. Wobbles grow as plates slow, and a red glow warns of a near
 disaster. A star on the floor marks the longest gap, which she fills with bows unless `--bow` limits
 them. A chart below the stage shows each plate's spin and its closest call.
 
 Each time is rounded to a whole frame, against her. So a loop also works by the clock, but a stage
-that only just works by the clock may have no route in frames.
+that only just works by the clock may have no route in frames. Two plates 2 m apart, with `speed 2`
+and `lasts 2.5 spin 0.5`, are refused for that reason.
 
 The search anneals, and if that fails it tries every order of visits for a while. So it may miss a
 route on a tight stage, even one of 8 or 9 plates, where `--effort 10` or another `--seed` can help.
+On stages built around a route with several weak plates and 10% to spare, the default effort missed
+3 of 36 with 12 plates and 15 of 36 with 20. With 25% to spare it missed none.
 It takes under a second for 7 plates, 4 seconds for 108 and a minute for 300. The SVG has about 25
 bytes for each plate in each frame.
 
-It exits with 0 for a loop, 1 if no route was found, 2 for bad input and 3 if output was lost.
+It exits with 0 for a loop, 1 if no route or no opening was found, 2 for bad input and 3 if output
+was lost.
+
+## The opening
+
+`launch` is the time to start a plate on a bare pole. It's the same as the spin unless it's given,
+and can't be less. `--opening` finds the same round, and then a way to launch every plate and join
+it. The cue sheet ends with that opening. The picture plays it once, and then repeats the round.
+
+With up to four plates, it's the opening with the fewest frames. With more, the search takes up to 3
+seconds for 20 plates and 20 for 300, and gives the shortest that it saw. It may miss one on a tight
+stage, where `--effort 10` or another `--seed` can help. If it finds none, she's shown the plain
+attempt, which launches the plates in the round's order, and the first plate to fall in it. The
+picture holds the opening and two laps, so it's several times the size.
 
 ## How sure it is
 
@@ -38,6 +55,13 @@ the runs that finish, and don't say that a run can't panic.
 - In an accepted loop, no plate waits longer than it lasts, including across the seam.
 - In a failed attempt, the plate that's named does fall at that frame, and none falls earlier.
 
+The same goes for an opening (src/opening.stet):
+- In an accepted one, no plate waits longer than it lasts, from its launch until she first takes
+  hold of it in the round. From then on its waits are the loop's.
+- In a failed one, the plate that's named does fall at that frame, and none falls earlier.
+- It visits every plate, and never the same one twice running, even at the join, unless there's
+  only one.
+
 If the check disagreed with the search, the program would panic before it wrote anything.
 
 **Proved:**
@@ -47,11 +71,16 @@ If the check disagreed with the search, the program would panic before it wrote 
   timed the same route, a longer bow would drop one, and so would as long a bow at an earlier stop.
 - She bows in that gap and nowhere else, for all of it, or for the whole frames in `--bow` if that's
   less. A failed attempt has no bow (src/search.stet).
-- The list of frames that's drawn has just a loop's frame count, or runs until 3 s after the fall.
-  Until any fall, each frame has her at the stop and the action that the route gives (src/film.stet).
+- In an opening, her first visit to a plate has its launch's frames, and each later one its spin's.
+  Each run has just the frames that it needs, and there's no bow (src/round.stet). Its three totals
+  add up to its exact frame count. How they split between launching and spinning is only tested.
+- The list of frames that's drawn has just a loop's frame count, or an opening's and two laps', or
+  runs until 3 s after the fall. Until any fall, each frame has her at the stop and the action that
+  the opening or the route gives (src/film.stet).
 - The search is given the stage that was read, `--seed` and `--effort`, and its act is the one that's
-  passed on to be written. The exit code that's chosen is 0 for a loop and 1 for a failed attempt,
-  and only once two writes have succeeded (src/main.stet). What they hold is only tested.
+  passed on to be written. An opening goes with it just if `--opening` was given and there's a round,
+  and it leads into that round. The exit code that's chosen is 1 if either drops a plate and 0 if
+  not, and only once two writes have succeeded (src/main.stet). What they hold is only tested.
 
 **Only tested:**
 - Reading the stage file, including which way each time is rounded, and that `--out` spares stages.
@@ -60,10 +89,15 @@ If the check disagreed with the search, the program would panic before it wrote 
   four plates, and compare it with that model. That covers its length and its seam, where she stands
   and runs, the star and the chart's band at the gap, wobbles that grow as plates slow, the near
   disasters, and which plate falls and when. In a loop, she and the words stay in the picture, going
-  by a guess at the font's width. No test uses a browser, or judges how it looks.
+  by a guess at the font's width. No test uses a browser, or judges how it looks. From bare poles,
+  they play the opening and three laps, and check when each plate appears, its wobble and glow, where
+  she is, the heading and the playhead, and that nothing jumps.
 - That the search finds a route. On stages of up to four plates, which last up to 40 frames, it's
   compared with a complete search, as is its answer that every order drops a plate. It needn't find
   the shortest route, or the longest bow that any route allows. That the best attempt is the least
   late is tested on one stage, and that a lasting plate doesn't drag the route out on another.
-- The built program, on stages of up to 108 plates. test/by_the_clock.py checks its cue sheet in
-  exact seconds and metres, and the length of its loops' pictures.
+- That an opening is found. On stages of up to four plates, it's compared with a complete search,
+  ties included. On larger ones, nothing checks how short it is. That a failed opening is the plain
+  attempt, and that `--opening` and launches leave the round as it was, are also only tested.
+- The built program, on stages of up to 108 plates. test/by_the_clock.py checks its cue sheet, with
+  and without an opening, in exact seconds and metres, and the length of its loops' pictures.
