@@ -1,8 +1,7 @@
 # Notes
 
 ## Open questions about the spec
-- **May she spin plates again between the last launch and the join?** We take "with all launched" to allow it, since that's sometimes the quickest opening, or the only one. It decided the answer on 72 of 2,477 random stages of up to four plates. Only the plain attempt has to join straight after its last launch.
-- **Which chart goes with a plain attempt that fails?** We keep the round's, with no cross on it. Its playhead appears only if she joins before the fall, and stops at the fall.
+- **May `--tempo` make her bow longer than `--bow`?** We say no, since rule 4 forbids it and the request for `--tempo` doesn't lift that. A bow that's longer than the gap would drop a plate. Her bow starts at the lower of those two limits, so fitting only ever shortens it, even where a longer one is nearer or is the only one that fits. With `--bow 0s`, a lap fits only if it did already.
 
 ## Rules that must always hold
 1. In a loop that I'm given, no plate waits longer than it lasts, including across the seam.
@@ -15,16 +14,17 @@
 8. Running, launching and spinning add up to the opening's exact frame count, and I'm never asked to run, launch or spin faster than I can.
 9. The round is the same with or without `--opening`. Without it, launches change no cue sheet or picture.
 10. If no opening is found I'm told so, and the plate that's named really is the first to fall in the plain attempt, even if that's after the join.
+11. When I'm told that a lap is so many beats, it's exactly that long, on the sheet and in the picture, so I never drift from the band.
 
 ## Other rules
 - A wait runs from the end of a launch or a spin until she takes hold of the pole again, so a plate can't fall while she is spinning it. A wait of exactly as long as the plate lasts is allowed.
-- She takes the bow. It fills the longest gap, with no limit unless `--bow` gives one.
+- She takes the bow. It fills the longest gap, unless `--bow` limits it or `--tempo` shortens it.
 - The best attempt is the route that the search saw with the least total lateness in one lap. Its first plate may fall sooner than another route's would.
 - Times are in whole frames, and are rounded against her: how long a plate lasts goes down, and each launch, spin and run goes up. "Every order of visits drops a plate" is about those rounded times.
 - She runs in straight lines at a steady speed, and poles don't get in her way. Two poles may share a spot.
 - She bows at one stop in each lap, just after a spin. Of two equally long gaps, the earlier is marked.
 - She bows to the left, except near the picture's left edge, where she and the star's words turn to the right. A long name moves inward from an edge, and the chart cuts it to 15 columns.
-- The chart's band covers the bow that she takes, and its label gives the whole gap. With `--bow 0s` the band is a line.
+- The chart's band covers the bow that she takes, and its label gives the whole gap. If she takes no bow, the band is a line.
 - Among routes that work, the search prefers a longer gap, but an extra stop has to add more than 0.32 s to it. `--bow` doesn't change the route.
 - She never takes the same plate twice running, even at the join, unless it's the only one.
 - A failed attempt at a round starts with every plate freshly spun, and has no bow. Its picture stops at the first fall, dwells for 3 s and starts again. If plates fall together, the first in the file is shown.
@@ -37,6 +37,12 @@
 - A launch takes as long as the spin unless the plate's line gives one. One that's less than the spin as written is bad input, even if both round to the same frames.
 - If there's no round, `--opening` changes nothing.
 - An opening starts at any pole, and has no pause or bow. Her first visit to each plate is its launch. Its frames end as she takes hold at a stop of the round, which she then follows exactly, bow included.
+- She may spin plates again between the last launch and the join. Only the plain attempt has to join straight after its last launch.
 - With up to four plates, the opening has the fewest frames. A tie is broken at the first differing stop, counting the joining one, by the plate that's earlier in the file, and then by the earlier stop of the round. With more plates it's a short one, and `--effort` tries harder.
 - The plain attempt follows the round's order from its first stop, with no bow, and joins at the stop after the last launch. It's given, with exit code 1, only if it drops a plate and no opening was found. Its picture starts from bare poles, and ends as any failed attempt's does.
 - An opening's picture starts with bare poles, and each plate appears as its launch begins. The opening plays once, under its own sum of frames, and then the round repeats. The chart is the round's, with no playhead until she joins.
+- A failed opening keeps the round's chart, with no cross on it. Its playhead appears only if she joins before the fall, and stops at the fall.
+- `--tempo` is a whole number of beats a minute, from 30 to 300, and anything else is bad input. If there's no route, it changes nothing.
+- `--tempo` changes only the length of her bow, by the fewest frames that make a lap a whole number of beats, and within rules 1 and 4. The bow may shrink to nothing. The route and the gap that's reported stay, and the sheet's sum and tables, the picture and any opening go by the fitted lap.
+- The line after `One lap:` gives the lap's beats. If no bow that she may take will do, it says so, and the lap and the exit code stay as they were.
+- An opening's own length isn't fitted to the beat.
