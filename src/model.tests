@@ -151,6 +151,25 @@ pub fn longest_gap(stage: Stage, route: [Size]) -> (Size, Size) {
   (best, frames)
 }
 
+// Returns the bow that's nearest to the planned one and makes a lap whole beats, the shorter of two
+// as near. It tries longer ones too, but none that drops a plate or is over the limit.
+pub fn fitted_bow(stage: Stage, route: [Size], limit: Int?, tempo: Int) -> Size? {
+  (after, gap) = longest_gap(stage, route)
+  planned = min(gap, limit else gap)
+  busy = hands(stage, route).size
+
+  // A whole minute always fits, so there's no need to look further than that.
+  for change in 0..=1500 {
+    for tried in [planned - change, planned + change] {
+      bow = Size.of(tried) else continue
+      if (busy + bow) * tempo % 1500 != 0 or bow > (limit else bow) { continue }
+      if first_fall(stage, hands(stage, route, after, bow)) is none { return bow }
+    }
+  }
+
+  none
+}
+
 // Whether any route goes on forever. It follows all that she could do from a fresh start, and then
 // strikes out each state that has no way onward, until none is left to strike.
 pub fn has_route(stage: Stage) -> Bool {

@@ -5,6 +5,7 @@ import ./model
 import ./opening { Opening }
 import ./search { Act }
 import ./stage { Plate, Spot, Stage }
+import ./tempo { Tempo }
 
 // Returns a row of poles that are one frame apart for each step of x. A plate is (x, lasts, spin).
 pub fn row(plates: [(Int, Frames, Frames)]) -> Stage {
@@ -60,6 +61,10 @@ pub fn Sample.tidy(self, bow_limit: Frames?) -> Act {
   if route.size > 1 and route.first() == route.last() { _ = route.pop() }
   lasting(@stage(), route, bow_limit)
 }
+
+// Few tempos fit a sample's short lap, so a test tries these as well as the one that it's given.
+// They fit multiples of 5, 6, 10 and 25 frames.
+pub fn tempos(given: Tempo) -> List<Tempo> { [given, 300, 250, 150, 120] }
 
 // Returns any opening at all for a loop of the sample's, which may drop a plate.
 pub fn Sample.opening(self, act: Act) -> Opening {

@@ -7,6 +7,7 @@ import ./gaps
 import ./round { Bow, Round, is_brisk, schedule }
 import ./show { Show }
 import ./stage { Stage }
+import ./tempo { Tempo, fit_bow, is_fitted }
 
 pub type Effort = Int where 1 <= it <= 1000
 
@@ -14,6 +15,7 @@ pub data Settings {
   seed: Int = 1,
   effort: Effort = 1,
   bow_limit: Frames? = none,
+  tempo: Tempo? = none,
   changes: Size = 40_000,     // for each run of annealing. Tests pass fewer
   budget: Size = 40_000_000,  // for trying every order
   opening_budget: Size = 600_000_000,
@@ -24,8 +26,9 @@ pub type Verdict =
   | impossible         // every order of visits was ruled out
   | not_found
 
-// Unless the verdict is `endless`, the show is the best attempt.
-pub type Act { pub readonly show: Show, pub readonly verdict: Verdict }
+// Unless the verdict is `endless`, the show is the best attempt, and there's no tempo. With a
+// tempo, the lap is a whole number of beats if any bow that she may take would make it so.
+pub type Act { pub readonly show: Show, pub readonly verdict: Verdict, pub readonly tempo: Tempo? }
   // She's told that there's no route just when a plate falls.
   claim (@verdict is :endless(_)) == (@show.fall is none)
   // The gap that's reported is the route's longest.
@@ -48,13 +51,16 @@ pub type Act { pub readonly show: Show, pub readonly verdict: Verdict }
 
 spec fn route_of(round: Round) -> [Size] { round.stops.map(stop => stop.plate) }
 
-// Whether her bow fills the gap, or else lasts for just the limit.
+// Whether her bow fills the gap, or else lasts for just the limit, less the fewest frames that fit
+// the lap to any tempo.
 pub spec fn bows_up_to(act: Act, limit: Frames?) -> Bool {
-  if act.verdict is :endless(gap) {
-    gap.after < act.show.round.stops.size
-      and act.show.round.stops[gap.after].bow == min(gap.frames, limit else gap.frames)
+  :endless(gap) = act.verdict else return true
+  stop = act.show.round.stops.get(gap.after) else return false
+  most = min(gap.frames, limit else gap.frames)
+  if act.tempo is some(tempo) {
+    is_fitted(stop.bow, act.show.round.frames - stop.bow, most, tempo)
   } else {
-    true
+    stop.bow == most
   }
 }
 
@@ -91,21 +97,25 @@ fn best_from_tours(stage: Stage, settings: Settings, edit rng: random.Rng) -> At
 }
 
 // Makes an act of a route on which she's never late, with the bow in its longest gap.
-pub fn with_bow(stage: Stage, route: [Size], bow_limit: Frames?) -> Act {
+pub fn with_bow(stage: Stage, route: [Size], bow_limit: Frames?, tempo: Tempo? = none) -> Act {
   claim identical(result.show.stage, stage) and route_of(result.show.round) == route
-  claim result.verdict is :endless(_) and bows_up_to(result, bow_limit)
+  claim result.verdict is :endless(_) and result.tempo == tempo and bows_up_to(result, bow_limit)
 
   gap = gaps.longest(stage, route)
-  bow = if bow_limit is some(limit) { Bow { ..gap, frames: min(gap.frames, limit) } } else { gap }
+  var bow = Bow { ..gap, frames: min(gap.frames, bow_limit else gap.frames) }
+  if tempo is some(given) {
+    bow.frames = fit_bow(schedule(stage, route).frames, bow.frames, given)
+  }
 
   endless = show.judge(stage, schedule(stage, route, bow))
   if endless.fall is not none { panic("the search misjudged its own route") }
-  Act { show: endless, verdict: :endless(gap) }
+  Act { show: endless, verdict: :endless(gap), tempo }
 }
 
 pub fn plan(stage: Stage, settings: Settings = Settings {}) -> Act {
   claim identical(result.show.stage, stage)
   claim bows_up_to(result, settings.bow_limit)
+  claim result.tempo == if result.show.fall is none { settings.tempo } else { none }
 
   var rng = random.new(settings.seed), if_late = Verdict.not_found
   var best = best_from_tours(stage, settings, edit rng)
@@ -125,8 +135,8 @@ pub fn plan(stage: Stage, settings: Settings = Settings {}) -> Act {
   if best.score.lateness > 0 {
     attempt = show.judge(stage, schedule(stage, best.route))
     if attempt.fall is none { panic("the search misjudged its own route") }
-    return Act { show: attempt, verdict: if_late }
+    return Act { show: attempt, verdict: if_late, tempo: none }
   }
 
-  with_bow(stage, best.route, settings.bow_limit)
+  with_bow(stage, best.route, settings.bow_limit, settings.tempo)
 }

@@ -99,6 +99,41 @@ test "a limit shortens the bow, and changes neither the route nor the gap" (
     == free.show.round.stops.map(stop => min(stop.bow, limit))
 }
 
+test "a tempo gets the model's nearest bow that fits, or else leaves the lap as it was" (
+  sample: Sample,
+  limit: samples.Life?,
+  given: Tempo,
+) {
+  planned = sample.endless(limit)
+  (stage, route) = (planned.show.stage, sample.route())
+  (after, _) = model.longest_gap(stage, route)
+  for tempo in samples.tempos(given) {
+    act = with_bow(stage, route, limit, tempo)
+    bow = model.fitted_bow(stage, route, limit, tempo) else planned.show.round.stops[after].bow
+    expect act.show.round.stops[after].bow == bow
+    expect act.show.round.frames == model.hands(stage, route, after, Size(bow)).size
+  }
+}
+
+fn Act.spins_and_runs(self) -> List<(Int, Int)> {
+  @show.round.stops.map(stop => (stop.spin, stop.run))
+}
+
+test "a tempo changes no route, spin, run or gap, and nothing in a failed attempt" (
+  sample: Sample,
+  limit: samples.Life?,
+  given: Tempo,
+) {
+  settings = Settings { seed: sample.seed, changes: 10, bow_limit: limit }
+  free = plan(sample.stage(), settings)
+  for tempo in [given, 300] {
+    fitted = plan(sample.stage(), Settings { ..settings, tempo })
+    expect fitted.route() == free.route() and fitted.verdict == free.verdict
+    expect fitted.spins_and_runs() == free.spins_and_runs()
+    if free.show.fall is none { expect fitted.tempo == tempo } else { expect fitted == free }
+  }
+}
+
 // Annealing often misses this stage's routes. One has 24 stops, and takes under a minute.
 fn tight_with_one_lasting(seconds: Int) -> Stage {
   text = """
