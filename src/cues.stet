@@ -5,6 +5,7 @@ import ./opening { Opening }
 import ./round { Bow }
 import ./search { Act }
 import ./show { Fall, Show }
+import ./tempo { Tempo, beats_in }
 import ./waits
 
 fn duration(count: Int) -> Text { "{count.with_noun("frame", "frames")} ({seconds(count)} s)" }
@@ -14,6 +15,17 @@ pub fn sum_line(show: Show) -> Text {
   totals = show.round.totals()
   parts = "{totals.running} running + {totals.spinning} spinning + {totals.bowing} bowing"
   "{parts} = {duration(show.round.frames)}"
+}
+
+// The beats are counted from the lap that's printed and drawn, which was fitted if it could be.
+fn tempo_line(show: Show, tempo: Tempo) -> Text {
+  verdict = if beats_in(show.round.frames, tempo) is some(beats) {
+    "one lap is {beats.with_noun("beat", "beats")}"
+  } else {
+    "no bow makes the lap fit"
+  }
+
+  "At {tempo} beats a minute, {verdict}."
 }
 
 pub fn gap_line(show: Show, gap: Bow) -> Text {
@@ -97,6 +109,7 @@ fn round_sheet(act: Act) -> Text {
 
   if act.show.fall is some(fall) { lines.push(fall_line(act.show, fall)) }
   lines.push("One lap: {sum_line(act.show)}")
+  if act.tempo is some(tempo) { lines.push(tempo_line(act.show, tempo)) }
   "{lines.join("\n")}\n\n{stop_table(act.show)}\n{plate_table(act.show)}"
 }
 

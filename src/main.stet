@@ -10,12 +10,14 @@ import ./picture
 import ./search
 import ./stage { Stage }
 import ./stage_file
+import ./tempo { Tempo }
 
 // Finds a repeating route that keeps every plate spinning, and animates it as an SVG.
 data Options {
   stage: cli.FileOrDash,      // the layout of the stage, or - for standard input
   out: cli.File?,             // save the picture here, and print the cue sheet in its place
   bow: BowTime?,              // bow for at most this long, as in 2.5s, and not for the whole gap
+  tempo: Tempo?,              // shorten the bow so that a lap is whole beats, at N beats a minute
   opening: Bool,              // also plan how to start the act from bare poles
   seed: Int = 1,              // another seed may find another route
   effort: search.Effort = 1,  // search this many times longer
@@ -91,9 +93,17 @@ fn run(options: Options) -> u8 {
       and if written_opening is some(given) { identical(given.show, written.show) }
   }
 
-  // Her bow is as long as the gap and --bow allow, to the frame.
+  // Her bow is as long as the gap, --bow and --tempo allow, to the frame.
   claim before write(written, _, _) {
     search.bows_up_to(written, options.bow.map(time => frames.within(time.ms())))
+      and written.tempo == if written.show.fall is none { options.tempo } else { none }
+  }
+
+  // Whatever the tempo, she never bows for longer than --bow by the clock.
+  claim before write(written, _, _) {
+    if options.bow is some(limit) {
+      every stop in written.show.round.stops { stop.bow * 1000 <= limit.ms() * 25 }
+    }
   }
 
   // It exits with 0 just when it has written a loop, and any opening drops no plate.
@@ -108,7 +118,13 @@ fn run(options: Options) -> u8 {
   if overwrites { fail bad_input("--out would overwrite a stage") }
 
   bow_limit = options.bow.map(time => frames.within(time.ms()))
-  chosen = search.Settings { seed: options.seed, effort: options.effort, bow_limit }
+  chosen = search.Settings {
+    seed: options.seed,
+    effort: options.effort,
+    bow_limit,
+    tempo: options.tempo,
+  }
+
   act = search.plan(stage, chosen)
   is_endless = act.verdict is :endless(_)
   opened: Opening? = if options.opening and is_endless {
