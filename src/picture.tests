@@ -4,6 +4,7 @@ import ./model
 import ./opening_search
 import ./samples { Life, Sample, pair, row, trio }
 import ./stage { Spot, Stage }
+import ./tempo { Tempo }
 import ./viewer { Screen }
 
 fn planned(stage: Stage) -> Act { search.plan(stage, search.Settings { changes: 10 }) }
@@ -305,5 +306,28 @@ test "a failed opening says so, and ends as any failed attempt does" (
       expect seen.screen.is_shown(face, frame) == (frame < fall.frame + 14)
       expect seen.screen.at(feet, frame) == seen.screen.at(feet, fall.frame - 1)
     }
+  }
+}
+
+test "a lap that the sheet says is so many beats is just that long, with or without an opening" (
+  sample: Sample,
+  limit: Life?,
+  given: Tempo,
+) {
+  planned = sample.tidy(limit).show
+  for tempo in samples.tempos(given) {
+    act = search.with_bow(planned.stage, planned.round.stops.map(stop => stop.plate), limit, tempo)
+    lines = cues.sheet(act).lines().map(line => "{line}")
+    said = lines[3].strip_prefix("At {tempo} beats a minute, one lap is ") else continue
+    beats = said.cut(' ').0.to_int() else panic("a count")
+    length = beats * 1500 / tempo
+    expect length * tempo == beats * 1500 and lines[2].contains(" = {length} frames")
+    expect_length(draw(act), length)
+
+    opened = opening_search.plan(act.show)
+    if opened.fall is not none { continue }
+    repeated = animations(draw(act, opened)).filter(tag => tag.get("repeatcount") is not none)
+    expect repeated.size > 0
+    expect repeated.all(tag => attribute(tag, "dur") == "{(F64(length) / 25.0).to_fixed(2)}s")
   }
 }

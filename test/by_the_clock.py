@@ -44,7 +44,17 @@ def first_fall(plates, stops, bow_after=0, bow=0):
     return min(falls, default=None)
 
 
-def check_gap(plates, sheet, stops, bow_limit):
+# Checks the line about the beat, and returns the bow that she should take in place of the planned one.
+def check_tempo(sheet, stops, planned, tempo):
+    busy = sum(parts[0] + parts[-1] for _, _, parts in stops)
+    beats = {bow: (busy + bow) * FRAME / 60 * tempo for bow in range(int(planned) + 1)}
+    bow = max((bow for bow in beats if beats[bow].denominator == 1), default=None)
+    verdict = "no bow makes the lap fit" if bow is None else f"one lap is {int(beats[bow]):,} beats"
+    assert sheet.splitlines()[3] == f"At {tempo} beats a minute, {verdict}."
+    return planned if bow is None else bow
+
+
+def check_gap(plates, sheet, stops, bow_limit, tempo):
     said = re.search(r"gap for a bow is ([\d.]+) s, at ([\d.]+) s, after P(\d+)\.", sheet)
     gap = Fraction(said[1]) / FRAME if said else 0
     assert all(first_fall(plates, stops, i, gap + 1) for i in range(len(stops)))
@@ -54,6 +64,8 @@ def check_gap(plates, sheet, stops, bow_limit):
         assert (Fraction(said[2]), int(said[3])) == ((start + parts[0]) * FRAME, plate)
 
     bow = gap if bow_limit is None else min(gap, Fraction(bow_limit) // FRAME)
+    if tempo:
+        bow = check_tempo(sheet, stops, bow, tempo)
     for i, (_, _, parts) in enumerate(stops):
         assert sum(parts[1:-1]) == (bow if i == after else 0)
 
@@ -65,8 +77,9 @@ def check_failure(plates):
     assert first_fall(plates, read_stops(sheet)) == (Fraction(said[2]) / FRAME, int(said[1]))
 
 
-def check(plates, bow_limit=None):
-    sheet = run(plates, [] if bow_limit is None else ["--bow", f"{bow_limit}s"])
+def check(plates, bow_limit=None, tempo=None):
+    options = [] if bow_limit is None else ["--bow", f"{bow_limit}s"]
+    sheet = run(plates, options + (["--tempo", str(tempo)] if tempo else []))
     total = int(re.search(r"= ([\d,]+) frames", sheet)[1].replace(",", ""))
     stops = read_stops(sheet)
     assert {plate for _, plate, _ in stops} == set(range(len(plates)))
@@ -83,17 +96,17 @@ def check(plates, bow_limit=None):
         let_go[index] = frame + parts[0]
         frame += sum(parts)
     assert frame == 2 * total
-    check_gap(plates, sheet, stops, bow_limit)
+    check_gap(plates, sheet, stops, bow_limit, tempo)
 
     durations = {node.get("dur") for node in xml.parse("loop.svg").iter() if node.get("dur")}
     assert {Fraction(duration[:-1]) for duration in durations} == {total * FRAME}
 
 
 # Plays the opening and two laps, and checks that the sheet names the first plate to fall, if one does.
-def check_opening(plates, launch, exit_code=0):
+def check_opening(plates, launch, exit_code=0, options=()):
     plates = [plate._replace(launch=Fraction(launch)) for plate in plates]
-    round_sheet = run(plates)
-    sheet = run(plates, ["--opening"], exit_code)
+    round_sheet = run(plates, options)
+    sheet = run(plates, ["--opening", *options], exit_code)
     assert sheet.startswith(round_sheet + "\n")
     sheet = sheet[len(round_sheet) :]
     lap, opening = read_stops(round_sheet), read_stops(sheet)
@@ -165,3 +178,10 @@ for count, weaker in [(10, 5), (20, 3), (108, 1)]:
     plates = [plate._replace(lasts=round(plate.lasts / weaker, 3)) for plate in random_plates(count, rng)]
     check_opening(plates, launch="3.01")
 check_opening(random_plates(20, rng), launch="200", exit_code=1)
+
+# At 121, only whole minutes fit, and a short bow seldom reaches one.
+check(random_plates(108, rng), tempo=128)
+check(random_plates(9, rng), tempo=121)
+check(random_plates(9, rng), bow_limit="2.519", tempo=121)
+check(random_plates(9, rng), bow_limit="2.519", tempo=90)
+check_opening(random_plates(10, rng), launch="3.01", options=["--tempo", "128"])
