@@ -103,11 +103,11 @@ pub fn with_bow(stage: Stage, route: [Size], bow_limit: Frames?, tempo: Tempo? =
 
   gap = gaps.longest(stage, route)
   var bow = Bow { ..gap, frames: min(gap.frames, bow_limit else gap.frames) }
-  if tempo is some(given) {
-    bow.frames = fit_bow(schedule(stage, route).frames, bow.frames, given)
-  }
+  plain = schedule(stage, route)
+  if tempo is some(given) { bow.frames = fit_bow(plain.frames, bow.frames, given) }
 
   endless = show.judge(stage, schedule(stage, route, bow))
+  proof gaps.bow_adds_to_lap(stage, route, plain, endless.round, bow)
   if endless.fall is not none { panic("the search misjudged its own route") }
   Act { show: endless, verdict: :endless(gap), tempo }
 }

@@ -68,6 +68,15 @@ proof fn only_the_bow_delays(
   }
 }
 
+// A bow adds just its own frames to a lap.
+pub proof fn bow_adds_to_lap(stage: Stage, route: [Size], plain: Round, full: Round, bow: Bow) {
+  require is_timed(plain, stage, route, 0, 0), is_timed(full, stage, route, bow.after, bow.frames)
+  require bow.after < route.size
+  claim full.frames == plain.frames + bow.frames
+
+  only_the_bow_delays(stage, route, plain, full, bow, route.size)
+}
+
 // In a loop that's accepted, no plate waits longer than it lasts, from any spin to its next.
 pub proof fn no_wait_is_too_long(stage: Stage, round: Round, from: Int, until: Int) {
   require is_performable(round, stage), is_endless(stage, round)
