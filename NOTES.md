@@ -24,7 +24,7 @@
 - She runs in straight lines at a steady speed, and poles don't get in her way. Two poles may share a spot.
 - She bows at one stop in each lap, just after a spin. Of two equally long gaps, the earlier is marked.
 - She bows to the left, except near the picture's left edge, where she and the star's words turn to the right. A long name moves inward from an edge, and the chart cuts it to 15 columns.
-- The chart's band covers the bow that she takes, and its label gives the whole gap. If she takes no bow, the band is a line.
+- The chart's band covers the bow that she takes, and its label gives the whole gap. If there's a gap but she takes no bow, the band is a line.
 - Among routes that work, the search prefers a longer gap, but an extra stop has to add more than 0.32 s to it. `--bow` doesn't change the route.
 - She never takes the same plate twice running, even at the join, unless it's the only one.
 - A failed attempt at a round starts with every plate freshly spun, and has no bow. Its picture stops at the first fall, dwells for 3 s and starts again. If plates fall together, the first in the file is shown.

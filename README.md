@@ -8,6 +8,7 @@ SVG loop, with the near disasters left in. It also prints a cue sheet for the pe
     out/plates examples/matinee.stage --bow 2s > short-bow.svg   # the cue sheet goes to standard error
     out/plates examples/tired.stage -o tired.svg                 # no route: shows the plate that falls
     out/plates examples/matinee.stage --opening -o opening.svg   # starts from bare poles
+    out/plates examples/matinee.stage --tempo 120 -o band.svg    # a lap is a whole number of beats
 
 A stage file gives her speed, and a line for each plate. `#` starts a comment.
 
@@ -16,8 +17,8 @@ A stage file gives her speed, and a line for each plate. `#` starts a comment.
     plate Big Platter at 2 0  lasts 10  spin 1 launch 3
 
 The picture runs at 25 frames a second. Wobbles grow as plates slow, and a red glow warns of a near
-disaster. A star on the floor marks the longest gap, which she fills with bows unless `--bow` limits
-them. A chart below the stage shows each plate's spin and its closest call.
+disaster. A star on the floor marks the longest gap, which she fills with bows unless `--bow` or
+`--tempo` shortens them. A chart below the stage shows each plate's spin and its closest call.
 
 Each time is rounded to a whole frame, against her. So a loop also works by the clock, but a stage
 that only just works by the clock may have no route in frames. Two plates 2 m apart, with `speed 2`
@@ -45,6 +46,25 @@ stage, where `--effort 10` or another `--seed` can help. If it finds none, she's
 attempt, which launches the plates in the round's order, and the first plate to fall in it. The
 picture holds the opening and two laps, so it's several times the size.
 
+## In time with the band
+
+`--tempo N` takes the beats in a minute, as a whole number from 30 to 300. It finds the same round,
+and then changes her bow by as few frames as will make a lap exactly a whole number of beats. The cue
+sheet says how many, and its tables, the picture and any opening go by that lap. Her bow is already
+as long as the gap and `--bow` allow, so it only ever gets shorter, and may shrink to nothing. If no
+bow will do, the sheet says so, and the lap stays as it was.
+
+Whole frames make some tempos much easier to fit than others. A minute is 1,500 frames, so the more
+factors a tempo shares with 1,500, the more laps fit it. If one doesn't fit, a nearby one may.
+
+| Tempo | A lap has to be a multiple of |
+|-|-|
+| 150 | 10 frames (0.4 s) |
+| 100 | 15 frames (0.6 s) |
+| 120 | 25 frames (1 s) |
+| 128 | 375 frames (15 s) |
+| 121 | 1,500 frames (a minute) |
+
 ## How sure it is
 
 The proofs begin with the stage as it was read, in whole frames and millimetres. They end with the
@@ -71,6 +91,10 @@ If the check disagreed with the search, the program would panic before it wrote 
   timed the same route, a longer bow would drop one, and so would as long a bow at an earlier stop.
 - She bows in that gap and nowhere else, for all of it, or for the whole frames in `--bow` if that's
   less. A failed attempt has no bow (src/search.stet).
+- With `--tempo`, that bow loses the fewest frames that make the lap a whole number of beats. If no
+  shorter bow would, it stays as it was. It's never longer than the gap or `--bow`. The beats that
+  are counted for a lap take exactly as long as its frames (src/tempo.stet). That the sheet prints
+  that count, and that the SVG's lap takes that long, are only tested.
 - In an opening, her first visit to a plate has its launch's frames, and each later one its spin's.
   Each run has just the frames that it needs, and there's no bow (src/round.stet). Its three totals
   add up to its exact frame count. How they split between launching and spinning is only tested.
@@ -99,5 +123,8 @@ If the check disagreed with the search, the program would panic before it wrote 
 - That an opening is found. On stages of up to four plates, it's compared with a complete search,
   ties included. On larger ones, nothing checks how short it is. That a failed opening is the plain
   attempt, and that `--opening` and launches leave the round as it was, are also only tested.
+- That `--tempo` leaves the route, the gap and a failed attempt as they were. The fitted bow is also
+  compared with the model's, which tries longer bows as well as shorter ones.
 - The built program, on stages of up to 108 plates. test/by_the_clock.py checks its cue sheet, with
-  and without an opening, in exact seconds and metres, and the length of its loops' pictures.
+  and without an opening or a tempo, in exact seconds and metres, and the length of its loops'
+  pictures.
