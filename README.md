@@ -89,8 +89,8 @@ If the check disagreed with the search, the program would panic before it wrote 
 - Each run has just the frames that it needs at her speed, and each spin has its plate's frames.
 - The gap is the route's longest (src/gaps.stet). A bow that fills it drops no plate. However she
   timed the same route, a longer bow would drop one, and so would as long a bow at an earlier stop.
-- She bows in that gap and nowhere else, for all of it, or for the whole frames in `--bow` if that's
-  less. A failed attempt has no bow (src/search.stet).
+- She bows in that gap and nowhere else. Without `--tempo`, it's for all of the gap, or for the
+  whole frames in `--bow` if that's less. A failed attempt has no bow (src/search.stet).
 - With `--tempo`, that bow loses the fewest frames that make the lap a whole number of beats. If no
   shorter bow would, it stays as it was. It's never longer than the gap or `--bow`. The beats that
   are counted for a lap take exactly as long as its frames (src/tempo.stet). That the sheet prints
