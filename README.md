@@ -67,13 +67,15 @@ factors a tempo shares with 1,500, the more laps fit it. If one doesn't fit, a n
 
 ## How sure it is
 
-The proofs begin with the stage as it was read, in whole frames and millimetres. They end with the
-timed route and a list of what she does in each frame, before any text or SVG is written. They cover
-the runs that finish, and don't say that a run can't panic.
+The proofs are about the plan, in whole frames and millimetres: the timed route, and what she does in
+each frame. Reading the stage file comes before that, and writing the cue sheet and the SVG comes
+after, so those are only tested. Nothing proves that a route or an opening is found when there is
+one, or that a run can't panic.
 
 **Checked on every run, by a check that's proved** (src/show.stet):
 - In an accepted loop, no plate waits longer than it lasts, including across the seam.
-- In a failed attempt, the plate that's named does fall at that frame, and none falls earlier.
+- In a failed attempt, which starts with every plate freshly spun, the plate that's named does fall
+  at that frame, and none falls earlier.
 
 The same goes for an opening (src/opening.stet):
 - In an accepted one, no plate waits longer than it lasts, from its launch until she first takes
@@ -87,24 +89,26 @@ If the check disagreed with the search, the program would panic before it wrote 
 **Proved:**
 - Travel, spinning and bows add up to the route's exact frame count (src/round.stet).
 - Each run has just the frames that it needs at her speed, and each spin has its plate's frames.
-- The gap is the route's longest (src/gaps.stet). A bow that fills it drops no plate. However she
-  timed the same route, a longer bow would drop one, and so would as long a bow at an earlier stop.
-- She bows in that gap and nowhere else. Without `--tempo`, it's for all of the gap, or for the
-  whole frames in `--bow` if that's less. A failed attempt has no bow (src/search.stet).
-- With `--tempo`, that bow loses the fewest frames that make the lap a whole number of beats. If no
-  shorter bow would, it stays as it was. It's never longer than the gap or `--bow`. The beats that
-  are counted for a lap take exactly as long as its frames (src/tempo.stet). That the sheet prints
-  that count, and that the SVG's lap takes that long, are only tested.
-- In an opening, her first visit to a plate has its launch's frames, and each later one its spin's.
-  Each run has just the frames that it needs, and there's no bow (src/round.stet). Its three totals
-  add up to its exact frame count. How they split between launching and spinning is only tested.
-- The list of frames that's drawn has just a loop's frame count, or an opening's and two laps', or
-  runs until 3 s after the fall. Until any fall, each frame has her at the stop and the action that
-  the opening or the route gives (src/film.stet).
-- The search is given the stage that was read, `--seed` and `--effort`, and its act is the one that's
-  passed on to be written. An opening goes with it just if `--opening` was given and there's a round,
-  and it leads into that round. The exit code that's chosen is 1 if either drops a plate and 0 if
-  not, and only once two writes have succeeded (src/main.stet). What they hold is only tested.
+- The gap is the longest on this route, and the earliest if there's a tie (src/gaps.stet). A bow that
+  fills it drops no plate, and a longer bow anywhere on the route would drop one.
+- She bows in that gap and nowhere else, and never for longer than the gap or `--bow`. Without
+  `--tempo`, she takes every whole frame that those allow. A failed attempt has no bow
+  (src/search.stet).
+- With `--tempo`, her bow loses the fewest frames that make the lap a whole number of beats. If
+  shortening it can't do that, it stays as it was (src/tempo.stet).
+- The beats that are counted for a lap take exactly as long as the lap. That doesn't cover an
+  opening, which isn't fitted, so she may join the round off the beat.
+- In an opening, her first visit to a plate takes its launch time, and each later one its spin time.
+  Each run has just the frames that it needs, and there's no bow (src/round.stet). Running, launching
+  and spinning add up to its exact frame count, but the split between them is only tested.
+- The frames that are planned for the picture cover just one lap, or the opening and two laps, or
+  end with a pause after the fall. Until any fall, each has her at the right stop, doing the right
+  thing (src/film.stet).
+- The search uses the stage that was read, `--seed` and `--effort`, and what it finds is what's sent
+  to be written (src/main.stet). That includes an opening just if `--opening` was given and there's a
+  round, and the opening leads into that same round.
+- Exit codes 0 and 1 are chosen only after both outputs were written with no error. It's 1 if the
+  round or the opening drops a plate, and 0 if neither does.
 
 **Only tested:**
 - Reading the stage file, including which way each time is rounded, and that `--out` spares stages.
@@ -123,8 +127,9 @@ If the check disagreed with the search, the program would panic before it wrote 
 - That an opening is found. On stages of up to four plates, it's compared with a complete search,
   ties included. On larger ones, nothing checks how short it is. That a failed opening is the plain
   attempt, and that `--opening` and launches leave the round as it was, are also only tested.
-- That `--tempo` leaves the route, the gap and a failed attempt as they were. The fitted bow is also
-  compared with the model's, which tries longer bows as well as shorter ones.
+- That `--tempo` leaves the route, the gap and a failed attempt as they were, that the sheet prints
+  the right count of beats, and that the SVG's lap takes that long. The fitted bow is also compared
+  with the model's, which tries longer bows as well as shorter ones.
 - The built program, on stages of up to 108 plates. test/by_the_clock.py checks its cue sheet, with
   and without an opening or a tempo, in exact seconds and metres, and the length of its loops'
   pictures.
