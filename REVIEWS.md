@@ -44,3 +44,55 @@ Each could hurt a user, but may be what you want. `a.stage` is:
 7. **If both outputs go to one file, one is spoiled, with exit code 0.** `a.stage -o x.svg > x.svg`
    loses the cue sheet. `-o /proc/self/fd/1 > x.svg` puts it after the picture, which then isn't
    valid XML. `-o /dev/stdout` and `-o /dev/fd/1` are safe.
+
+## 2027-01-09, at 0e5b3b2 (a second look, where the first didn't go)
+
+**No bug found.**
+
+### What I tried
+- Played 40 loops in Chromium, some with an opening or a tempo: every frame of any opening, of three
+  laps, and of a lap half an hour in, or 53,498 frames in all. In each she appears just once, and
+  "Brava!" and each plate's glow agree with the cue sheet. I also looked at four frames by eye.
+- The rule that an extra stop has to add more than 0.32 s to the gap. In 340 loops of 4 to 50 plates,
+  no one stop could be dropped for less.
+- 500 tight stages of 3 to 12 plates, on which a few plates last from 2 minutes to an hour. None took
+  over 4 s with `--opening`, and it found a route on all 366 that were built to have one.
+- 2,000 stages of four plates, made to slow the exact search for an opening: shared spots, identical
+  plates, and launches of up to 10 minutes. None took a second.
+- 460 rounds of 8 to 120 plates with one slow launch, against the openings that just follow the round
+  from one of its stops. See 1 below.
+- Options repeated, joined and in other orders, odd file names, and full or closed outputs. Names with
+  invisible characters or ones that XML forbids, names that nearly match, and numbers such as `2,500`.
+
+### For the owner to decide
+These are in addition to the seven above.
+
+1. **The search can miss an easy opening on a very large stage.** README.md warns of that only for a
+   tight one. This row of 120 plates has a gap of 42.88 s, but `--opening` says "No opening found."
+   and exits with 1, even with `--bow 0s`:
+
+       awk 'BEGIN { print "speed 3"; for (i = 0; i < 120; i++)
+         print "plate P" i, "at", i * 0.8, "0 lasts", i % 4 ? 288 : 144,
+           "spin 0.6 launch", i == 18 ? 72 : 0.6 }' > row.stage
+
+   She could launch P18 first and follow the round from there, in 7,790 frames. `--seed 2` or
+   `--effort 10` finds an opening, but the sheet doesn't suggest them, as it does for a missed route.
+   Nor does it tell a miss from a stage that has no opening. It missed 4 of the 460, all with 120
+   plates. In 116 more, all with 20 plates or over, its opening was longer than just following the
+   round, once by 27%.
+2. **Words in the wrong place become part of a name, with exit code 0.** In `a.stage` above, write
+   `plate Dish launch 5 at 2 0 lasts 6 spin 1`. She gets an opening that launches "Dish launch 5" in
+   1 s. If she took the 5 s that she meant, Saucer would fall. Likewise, `plate Dish at 3 0 plate Bowl
+   at 1 0 lasts 6 spin 1` is one plate. The odd name on the sheet and the picture is the only sign.
+3. **Poles that share a spot can't be told apart in the picture.** Their names are printed over each
+   other. If they're three apart in the file, the later plate also covers the earlier. Here Saucer is
+   about to fall at 3.3 s, but the red glow surrounds a steady Platter:
+
+       speed 2
+       plate Saucer at 0 0 lasts 3 spin 0.4
+       plate Dish at 2 0 lasts 9 spin 0.4
+       plate Bowl at 4 1 lasts 9 spin 0.6
+       plate Platter at 0 0 lasts 14 spin 0.6
+4. **Only some long numbers get a comma.** One plate with `lasts 600 spin 1` and `--tempo 300` gives
+   `15000 bowing = 15,025 frames` and `one lap is 3,005 beats`. That could trip a script that reads
+   the sheet, or a reader who writes decimals with a comma.
