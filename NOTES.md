@@ -1,7 +1,7 @@
 # Notes
 
 ## Open questions about the spec
-- **May `--tempo` make her bow longer than `--bow`?** We say no, since rule 4 forbids it and the request for `--tempo` doesn't lift that. A bow that's longer than the gap would drop a plate. Her bow starts at the lower of those two limits, so fitting only ever shortens it, even where a longer one is nearer or is the only one that fits. With `--bow 0s`, a lap fits only if it did already.
+None.
 
 ## Rules that must always hold
 1. In a loop that I'm given, no plate waits longer than it lasts, including across the seam.
@@ -44,5 +44,6 @@
 - A failed opening keeps the round's chart, with no cross on it. Its playhead appears only if she joins before the fall, and stops at the fall.
 - `--tempo` is a whole number of beats a minute, from 30 to 300, and anything else is bad input. If there's no route, it changes nothing.
 - `--tempo` changes only the length of her bow, by the fewest frames that make a lap a whole number of beats, and within rules 1 and 4. The bow may shrink to nothing. The route and the gap that's reported stay, and the sheet's sum and tables, the picture and any opening go by the fitted lap.
+- `--tempo` never takes the bow past `--bow`, even where a longer bow is nearer or is the only one that fits. With `--bow 0s`, a lap fits only if it did already.
 - The line after `One lap:` gives the lap's beats. If no bow that she may take will do, it says so, and the lap and the exit code stay as they were.
 - An opening's own length isn't fitted to the beat.
