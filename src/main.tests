@@ -15,6 +15,10 @@ fn refusal(message: Str) -> CommandResult {
   CommandResult { exit_code: 2, stderr: "plates: {message}\n" }
 }
 
+fn would_overwrite(name: Str) -> CommandResult {
+  refusal("--out would overwrite {name}, which isn't a picture")
+}
+
 const duo_sheet = """
   Found an endless round of 2 stops.
   The longest gap for a bow is 1.00 s, at 0.40 s, after Saucer.
@@ -69,6 +73,18 @@ test "--out replaces a file just if it isn't a stage, wherever the input came fr
     } else {
       expect result.exit_code == 0 and read_file("kept")?.starts_with("<svg xmlns") == true
     }
+  })
+}
+
+test "--out spares a stage that has a mistake, and notes that mention a picture" with scenarios {
+  (name, before) = each(
+    ("b.stage", saucer_and_dish.replace("lasts 6 spin 0.4", "lasts 6s spin 0.4")),
+    ("notes.svg", "Ask the band for 120.\n<svg/>\n"),
+  )
+  with_tool(() => {
+    write_file(name, before)
+    expect run_command("- -o {name}", input: saucer_and_dish) == would_overwrite(name)
+    expect read_file(name) == before
   })
 }
 
