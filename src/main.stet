@@ -43,6 +43,9 @@ fn is_stdout(out: cli.File?) -> Bool { out?.text() is none | some("/dev/stdout" 
 
 // The cue sheet goes to standard error if the picture needs standard output.
 fn write(act: search.Act, opened: Opening?, out: cli.File?) {
+  // The file is looked at just before it's replaced, since the search may have taken minutes.
+  claim before io.save_or_print(_, _) { last would_destroy(out) returned false }
+
   // It succeeds only if both the picture and the cue sheet were accepted.
   claim if succeeds {
     (io.save_or_print returned _)
@@ -60,7 +63,7 @@ fn write(act: search.Act, opened: Opening?, out: cli.File?) {
 }
 
 // This goes by what the file holds, since a pipe hides which file the input came from.
-fn overwrites_stage(out: cli.File?) -> Bool {
+fn would_destroy(out: cli.File?) -> Bool {
   file = out else return false
   existing = io.stat(file.path()) else return false
   if existing.kind is not :file or existing.size == 0 { return false }
@@ -114,7 +117,7 @@ fn run(options: Options) -> u8 {
   }
 
   stage = read_stage(options.stage)
-  overwrites = overwrites_stage(options.out) catch e { fail lost_output("{e}") }
+  overwrites = would_destroy(options.out) catch e { fail lost_output("{e}") }
   if overwrites { fail bad_input("--out would overwrite a stage") }
 
   bow_limit = options.bow.map(time => frames.within(time.ms()))

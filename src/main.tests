@@ -1,5 +1,5 @@
 // These tests run the real main on a simulated machine.
-import server/scenarios { CommandResult, read_file, run_command, write_file }
+import server/scenarios { CommandResult, read_file, read_file_bytes, run_command, write_file }
 
 const duo = """
   speed 2
@@ -61,17 +61,32 @@ test "never overwrites a stage that comes in through a pipe" with scenarios {
   })
 }
 
-test "--out replaces a file just if it isn't a stage, wherever the input came from" with scenarios {
-  stages = [duo, "\u{feff}# Last year's\r\nplate Solo at 0 0 lasts 4 spin 1\r\nspeed 1"]
-  before = each(stages[0], stages[1], "", "<svg/>", "speed is everything")
-  (source, input) = each(("duo", ""), ("-", duo), ("-", duo.replace("speed 2", "speed 3")))
+// Returns how a file might begin. Only the first two can be an earlier picture, or nothing at all.
+fn beginnings() -> List<Text> {
+  pictures: List<Text> = ["", "<svg"]
+  near_misses: List<Text> = ["<sv", "<SVG", " <svg", "\n", "\u{feff}<svg", "<?xml?><svg", "\u{0}"]
+  stages: List<Text> = [duo, "\u{feff}# Last year's\r\nplate Solo at 0 0 lasts 4 spin 1\r\nspeed 1"]
+  pictures + near_misses + stages
+}
+
+// A stage that comes in through a pipe can't be known by its name.
+test "--out replaces an earlier picture or an empty file, and touches no other" (
+  rest: List<u8>,
+  is_piped: Bool,
+) with scenarios {
+  solo = "speed 1\nplate Solo at 0 0 lasts 0.04 spin 0.04"
+  (source, input) = if is_piped { ("-", solo) } else { ("solo", "") }
   with_tool(() => {
-    write_file("kept", before)
-    result = run_command("{source} -o kept", input: input)
-    if stages.has(before) {
-      expect result.exit_code == 2 and read_file("kept") == before
-    } else {
-      expect result.exit_code == 0 and read_file("kept")?.starts_with("<svg xmlns") == true
+    write_file("solo", solo)
+    for beginning in beginnings() {
+      before = concat([beginning, rest])
+      write_file("kept", before)
+      result = run_command("{source} -o kept", input: input)
+      if before is [] | ['<', 's', 'v', 'g', ..] {
+        expect result.exit_code == 0 and read_file("kept")?.starts_with("<svg xmlns") == true
+      } else {
+        expect result == would_overwrite("kept") and read_file_bytes("kept") == before
+      }
     }
   })
 }
