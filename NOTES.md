@@ -15,6 +15,7 @@ None.
 9. The round is the same with or without `--opening`. Without it, launches change no cue sheet or picture.
 10. If no opening is found I'm told so, and the plate that's named really is the first to fall in the plain attempt, even if that's after the join.
 11. When I'm told that a lap is so many beats, it's exactly that long, on the sheet and in the picture, so I never drift from the band.
+12. `--out` never destroys anything but an earlier picture.
 
 ## Other rules
 - A wait runs from the end of a launch or a spin until she takes hold of the pole again, so a plate can't fall while she is spinning it. A wait of exactly as long as the plate lasts is allowed.
@@ -33,7 +34,7 @@ None.
 - The same stage and options always give the same output.
 - Numbers have up to three decimals. Times are up to an hour, positions within 1,000 m and the speed up to 1,000 m/s. Names must differ by more than their case.
 - A line ends with LF, CR LF or CR. A name can't hold `lasts … spin`, since that's two plates on one line.
-- `--out` never replaces a file that reads as a stage, whether or not it's the input. Nor does it replace one that it may not read.
+- `--out` replaces an existing file only if it's empty or begins with `<svg`. Any other is bad input, and one that it may not read is lost output. Pipes and devices are just written to. So is a standard stream or a direct link to one, unless it was sent to a file that reads as a stage.
 - A launch takes as long as the spin unless the plate's line gives one. One that's less than the spin as written is bad input, even if both round to the same frames.
 - If there's no round, `--opening` changes nothing.
 - An opening starts at any pole, and has no pause or bow. Her first visit to each plate is its launch. Its frames end as she takes hold at a stop of the round, which she then follows exactly, bow included.

@@ -32,7 +32,8 @@ It takes under a second for 7 plates, 4 seconds for 108 and a minute for 300. Th
 bytes for each plate in each frame.
 
 It exits with 0 for a loop, 1 if no route or no opening was found, 2 for bad input and 3 if output
-was lost.
+was lost. `--out` replaces a file only if it's empty or begins with `<svg`. For any other it writes
+nothing, and exits with 2.
 
 ## The opening
 
@@ -107,11 +108,13 @@ If the check disagreed with the search, the program would panic before it wrote 
 - The search uses the stage that was read, `--seed` and `--effort`, and what it finds is what's sent
   to be written (src/main.stet). That includes an opening just if `--opening` was given and there's a
   round, and the opening leads into that same round.
+- The picture is saved only after `--out`'s file has passed a check, which follows the search and
+  the drawing. What that check lets through is only tested.
 - Exit codes 0 and 1 are chosen only after both outputs were written with no error. It's 1 if the
   round or the opening drops a plate, and 0 if neither does.
 
 **Only tested:**
-- Reading the stage file, including which way each time is rounded, and that `--out` spares stages.
+- Reading the stage file, including which way each time is rounded, and which files `--out` spares.
 - The cue sheet's words and tables, against a frame-by-frame model (src/model.tests).
 - The picture. Tests play the finished SVG a frame at a time (src/viewer.tests), on stages of up to
   four plates, and compare it with that model. That covers its length and its seam, where she stands

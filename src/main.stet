@@ -1,5 +1,6 @@
 // The command: reads a stage, plans the act, and writes its picture and its cue sheet.
 import cli
+import file_details
 import io
 import system
 import ./cues
@@ -41,10 +42,40 @@ fn read_stage(file: cli.FileOrDash) -> Stage {
 // These are the cases in which io.save_or_print prints.
 fn is_stdout(out: cli.File?) -> Bool { out?.text() is none | some("/dev/stdout" | "/dev/fd/1") }
 
+const streams: List<Text> = [
+  "/dev/stdout", "/dev/fd/1", "/proc/self/fd/1", "/dev/stderr", "/dev/fd/2", "/proc/self/fd/2",
+]
+
+// A standard stream, or a link to one, is never replaced, even if the shell sent it to a file.
+fn is_stream(out: cli.File) -> Bool {
+  if streams.has(out.text()) { return true }
+  if file_details.metadata(out.path(), false)?.kind != :link { return false }
+  streams.has(file_details.link_target(out.path()).utf8_lossy())
+}
+
+fn holds_stage(path: Path) -> Bool {
+  text = io.read(path).into_text() else return false
+  _ = stage_file.parse(text) catch _ { return false }
+  true
+}
+
+// Fails if --out would destroy anything but an earlier picture, or add a picture to a stage.
+fn spare_files(out: cli.File?) {
+  file = out else return
+  existing = io.stat(file.path()) else return
+  if existing.kind is not :file or existing.size == 0 { return }
+
+  if is_stream(file) {
+    if holds_stage(file.path()) { fail bad_input("--out would overwrite a stage") }
+  } else if io.open(file.path()).read_exact(0, 4) is not some(['<', 's', 'v', 'g']) {
+    fail bad_input("--out would overwrite {file.text()}, which isn't a picture")
+  }
+}
+
 // The cue sheet goes to standard error if the picture needs standard output.
 fn write(act: search.Act, opened: Opening?, out: cli.File?) {
   // The file is looked at just before it's replaced, since the search may have taken minutes.
-  claim before io.save_or_print(_, _) { last would_destroy(out) returned false }
+  claim before io.save_or_print(_, _) { last spare_files(out) returned _ }
 
   // It succeeds only if both the picture and the cue sheet were accepted.
   claim if succeeds {
@@ -53,6 +84,7 @@ fn write(act: search.Act, opened: Opening?, out: cli.File?) {
   }
 
   svg = picture.draw(act, opened)
+  spare_files(out)
   io.save_or_print(out?.path(), add => add(svg))
   sheet = cues.sheet(act, opened)
   if not is_stdout(out) {
@@ -60,17 +92,6 @@ fn write(act: search.Act, opened: Opening?, out: cli.File?) {
   } else if Stderr.write(sheet) is :failed(reason) {
     fail io.Error { path: "standard error", reason }
   }
-}
-
-// This goes by what the file holds, since a pipe hides which file the input came from.
-fn would_destroy(out: cli.File?) -> Bool {
-  file = out else return false
-  existing = io.stat(file.path()) else return false
-  if existing.kind is not :file or existing.size == 0 { return false }
-
-  text = io.read(file.path()).into_text() else return false
-  _ = stage_file.parse(text) catch _ { return false }
-  true
 }
 
 fn run(options: Options) -> u8 {
@@ -117,8 +138,9 @@ fn run(options: Options) -> u8 {
   }
 
   stage = read_stage(options.stage)
-  overwrites = would_destroy(options.out) catch e { fail lost_output("{e}") }
-  if overwrites { fail bad_input("--out would overwrite a stage") }
+
+  // This is checked again later, but nobody should wait for a search just to be refused.
+  spare_files(options.out) catch io.Error(e) { fail lost_output("{e}") }
 
   bow_limit = options.bow.map(time => frames.within(time.ms()))
   chosen = search.Settings {
@@ -136,7 +158,7 @@ fn run(options: Options) -> u8 {
     none
   }
 
-  write(act, opened, options.out) catch e { fail lost_output("{e}") }
+  write(act, opened, options.out) catch io.Error(e) { fail lost_output("{e}") }
   if is_endless and opened?.fall is none { 0 } else { 1 }
 }
 

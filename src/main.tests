@@ -48,7 +48,7 @@ test "saves the picture and prints the cue sheet" with scenarios {
 
 test "never overwrites the stage, and says when the picture can't be saved" with scenarios {
   with_tool(() => {
-    expect run_command("duo --out ./duo") == refusal("--out would overwrite a stage")
+    expect run_command("duo --out ./duo") == would_overwrite("./duo")
     expect read_file("duo") == duo
     expect run_command("duo -o nowhere/duo.svg").exit_code == 3
   })
@@ -100,6 +100,14 @@ test "--out spares a stage that has a mistake, and notes that mention a picture"
     write_file(name, before)
     expect run_command("- -o {name}", input: saucer_and_dish) == would_overwrite(name)
     expect read_file(name) == before
+  })
+}
+
+test "--out replaces an earlier picture with the fitted lap's" with scenarios {
+  with_tool(() => {
+    write_file("a.svg", "<svg xmlns=\"http://www.w3.org/2000/svg\"></svg>\n")
+    expect run_command("- -o a.svg --tempo 120", input: saucer_and_dish).exit_code == 0
+    expect read_file("a.svg") == run_command("- --tempo 120", input: saucer_and_dish).stdout
   })
 }
 

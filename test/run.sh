@@ -14,13 +14,44 @@ for command in '"$PROGRAM" - -o solo < solo' '"$PROGRAM" - -o solo <> solo' \
   code=0
   sh -c "$command" 2> refusal || code=$?
   test "$code" = 2
-  grep -qx 'plates: --out would overwrite a stage' refusal
+  grep -qx "plates: --out would overwrite [a-z]*, which isn't a picture" refusal
   cmp solo kept
 done
 
-# A file that isn't a stage may be replaced.
-"$PROGRAM" - -o refusal < solo > /dev/null
-cmp solo.svg refusal
+# So is any other file, however large, and even if the cue sheet is sent to it as well.
+echo 'Ask the band for 120.' > notes
+cp notes kept
+truncate -s 1G film
+for command in '"$PROGRAM" solo -o notes >> notes' '"$PROGRAM" solo -o film'; do
+  code=0
+  sh -c "$command" 2> refusal || code=$?
+  test "$code" = 2
+  grep -q 'would overwrite' refusal
+done
+cmp notes kept
+rm film
+
+# A pipe or a device is just written to.
+mkfifo pipe
+"$PROGRAM" solo -o pipe > /dev/null &
+cmp solo.svg pipe
+wait $!
+"$PROGRAM" solo -o /dev/null > /dev/null
+
+# A standard stream adds to the file that it was sent to, unless that's a stage.
+ln -s /dev/stdout stream
+for redirected in '/dev/stdout >>' '/dev/fd/1 >>' '/proc/self/fd/1 >>' 'stream >>' '/dev/stderr 2>>'; do
+  cp notes log
+  sh -c "\"\$PROGRAM\" solo -o $redirected log" > /dev/null 2>&1
+  cat notes solo.svg > expected
+  head -c "$(wc -c < expected)" log | cmp expected -
+
+  cp solo log
+  code=0
+  sh -c "\"\$PROGRAM\" solo -o $redirected log" > /dev/null 2>&1 || code=$?
+  test "$code" = 2
+  head -c "$(wc -c < solo)" log | cmp solo -
+done
 
 # A cue sheet that can't be written is lost output.
 code=0
