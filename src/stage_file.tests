@@ -90,6 +90,51 @@ test "no plate goes missing from a stage that's read, whatever comes between its
   expect stage.plates.map(plate => plate.lasts) == [25, 750]
 }
 
+// Each can be put in the wrong place, or cut off from the rest of its line.
+const clauses = ["at -3 0", "lasts 7", "spin .5", "launch +5", "speed 3", "plate Bowl at 1 0"]
+
+test "no clause is swallowed, wherever it strays to in a plate's line" {
+  var words = "Old Blue at 2 0 lasts 6 spin 1".words().map(word => "{word}")
+  words.insert(each(0..=words.size), each(clauses))
+  stage = with_plate(words.join(" ")) catch mistake {
+    expect mistake.line == 2
+    return
+  }
+
+  // The one place for any of them is a launch's, at the end.
+  expect stage.plates.map(plate => (plate.name, plate.launch)) == [("Old Blue", 125)]
+}
+
+table Word   | text: Str | needs_number: Bool | starts_number: Bool {
+  at         | "at"      | true               | false
+  lasts      | "lasts"   | true               | false
+  spin       | "spin"    | true               | false
+  launch     | "launch"  | true               | false
+  speed      | "speed"   | true               | false
+  capital    | "Spin"    | false              | false
+  longer     | "spins"   | false              | false
+  plate      | "plate"   | false              | false
+  late_digit | "No.9"    | false              | false
+  zero       | "0"       | false              | true
+  ordinal    | "9th"     | false              | true
+  minus      | "-"       | false              | true
+  plus       | "+x"      | false              | true
+  point      | ".5s"     | false              | true
+}
+
+test "a name is refused if one of the file's words has a number after it, and is kept if none has" {
+  words = [each(Word.all), each(Word.all), each(Word.all)][..each(1..=3)]
+  name = words.map(word => word.text).join(" ")
+  line = "{name} at 0 0 lasts 1 spin 1"
+  if any i in 1..words.size { words[i - 1].needs_number and words[i].starts_number } {
+    expect with_plate(line) fails Mistake { line: 2, .. }
+  } else if words is [:lasts, _, :spin] {
+    expect with_plate(line) fails Mistake { line: 2, problem: :joined_plates }
+  } else {
+    expect with_plate(line).plates[0].name == name
+  }
+}
+
 test "a damaged file is read or refused, and never panics" (position: u8, byte: u8) {
   var bytes = copy "speed 3.5 # fast\nplate Old Blue at -1.5 2 lasts 12 spin 0.8\n".bytes
   bytes[Int(position) % bytes.size] = byte
