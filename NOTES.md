@@ -33,7 +33,7 @@ None.
 - The chart's playhead is the one part of a loop that jumps back at the seam.
 - The same stage and options always give the same output.
 - Numbers have up to three decimals. Times are up to an hour, positions within 1,000 m and the speed up to 1,000 m/s. Names must differ by more than their case.
-- A line ends with LF, CR LF or CR. A name can't hold `lasts … spin`, since that's two plates on one line.
+- A line ends with LF, CR LF or CR. A name can't hold `lasts … spin`, since that's two plates on one line. In README.md's limit on names, a digit, a sign or a point is one of `0` to `9`, `+`, `-` and `.`.
 - `--out` replaces an existing file only if it's empty or begins with `<svg`. Any other is bad input, and one that it may not read is lost output. Pipes and devices are just written to. So is a standard stream or a direct link to one, unless it was sent to a file that reads as a stage.
 - A launch takes as long as the spin unless the plate's line gives one. One that's less than the spin as written is bad input, even if both round to the same frames.
 - If there's no round, `--opening` changes nothing.

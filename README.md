@@ -16,6 +16,10 @@ A stage file gives her speed, and a line for each plate. `#` starts a comment.
     plate Saucer      at 0 0  lasts 4   spin 0.4  # metres right and back, and then seconds
     plate Big Platter at 2 0  lasts 10  spin 1 launch 3
 
+A name can't hold the word `at`, `lasts`, `spin`, `launch` or `speed`, in lower case, followed by a
+word that begins with a digit, a sign or a point. So `Dish launch 5` is refused as a slip, while
+`Dinner plate 2` and `Launch 2 at dawn` are names.
+
 The picture runs at 25 frames a second. Wobbles grow as plates slow, and a red glow warns of a near
 disaster. A star on the floor marks the longest gap, which she fills with bows unless `--bow` or
 `--tempo` shortens them. A chart below the stage shows each plate's spin and its closest call.

@@ -13,7 +13,8 @@ pub table Problem | message: Str {
   bad_position    | "a position must be from -1000 to 1000 metres, with up to three decimals"
   bad_time        | "a time must be from 0.001 to 3600 seconds, with up to three decimals"
   quick_launch    | "a launch can't take less time than the spin"
-  joined_plates   | "each plate needs a line of its own"
+  joined_plates   | "each plate needs a line of its own, and a name can't hold `lasts … spin`"
+  stray_clause    | "a name can't hold `at`, `lasts`, `spin`, `launch` or `speed` followed by a word that begins with a digit, a sign or a point"
   bad_name        | "a name can't hold control characters"
   repeated_name   | "another plate already has this name"
   repeated_speed  | "the speed was already given"
@@ -52,6 +53,14 @@ fn has_times(words: [Str]) -> Bool {
   any i in 0..words.size { words[i..] is ["lasts", _, "spin", ..] }
 }
 
+// Whether one of the file's own words is followed by what looks like the start of a number.
+fn has_clause(words: [Str]) -> Bool {
+  any i in 1..words.size {
+    words[i - 1] is "at" | "lasts" | "spin" | "launch" | "speed"
+      and words[i][0] is '0'..='9' | '+' | '-' | '.'
+  }
+}
+
 // The times are compared as they're written, since rounding could hide the difference.
 fn read_launch(launch: Str, spin: Str) -> Millis {
   time = read_time(launch)
@@ -66,6 +75,7 @@ fn read_plate(all_words: [Str]) -> Plate {
   [_, .., "at", x, y, "lasts", lasts, "spin", spin] = words else fail Problem.unknown_line
   name_words = words[..words.size - 7]
   if has_times(name_words) { fail Problem.joined_plates }
+  if has_clause(name_words) { fail Problem.stray_clause }
 
   name = name_words.join(" ")
   if name.chars.any(c => c.is_unsafe_to_print()) { fail Problem.bad_name }

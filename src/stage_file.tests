@@ -15,12 +15,12 @@ test "reads a stage, and rounds its times against the performer" {
 }
 
 test "a name may hold numbers and the file's own words" {
-  expect with_plate("2 at 3 at 0 0 lasts 1 spin 1").plates[0].name == "2 at 3"
+  expect with_plate("2 at dawn at 0 0 lasts 1 spin 1").plates[0].name == "2 at dawn"
 }
 
 test "a launch is rounded up, and may equal the spin" {
-  plate = with_plate("launch 2 at 0 0 lasts 6 spin 0.4 launch 2.01").plates[0]
-  expect plate.name == "launch 2" and plate.spin == 10 and plate.launch == 51
+  plate = with_plate("Launch 2 at 0 0 lasts 6 spin 0.4 launch 2.01").plates[0]
+  expect plate.name == "Launch 2" and plate.spin == 10 and plate.launch == 51
   expect with_plate("A at 0 0 lasts 6 spin 0.4 launch 0.400").plates[0].launch == 10
 }
 
@@ -81,7 +81,7 @@ test "no plate goes missing from a stage that's read, whatever comes between its
   breaks = ["\n", "\r\n", "\r"]
   between = each("", " ", "\t", "; ", ", and ", "\u{2028}", "\n", "\r\n", "\r")
   comment = if breaks.has(between) { each("", " # heavy") } else { "" }
-  first = "plate {each("A", "Old Blue", "2 at 3")} at 0 0 lasts 1 spin 1{comment}"
+  first = "plate {each("A", "Old Blue", "2 at dawn")} at 0 0 lasts 1 spin 1{comment}"
   stage = parse("speed 1\n{first}{between}plate B at 9 0 lasts 30 spin 1") catch _ {
     expect not breaks.has(between)
     return
