@@ -64,3 +64,19 @@ for option in '' '-o /dev/stdout' '-o /dev/fd/1'; do
   cmp solo.svg printed.svg
   grep -q 'endless round of 1 stop' sheet
 done
+
+# Checks that a row of plates, of which one is slow to launch, gets an opening of at most so many
+# frames. Those are what it takes to launch that one first, and follow the round from there.
+check_row() {
+  awk -v count="$1" -v lasts="$2" -v slow="$3" 'BEGIN {
+    print "speed 3"
+    for (i = 0; i < count; i++)
+      print "plate P" i, "at", i * 0.8, "0 lasts", (i % 4 ? 2 * lasts : lasts), "spin 0.6",
+        (i == slow ? "launch " lasts / 2 : "")
+  }' > row
+  "$PROGRAM" row --opening -o /dev/null > sheet
+  test "$(sed -n 's/^Opening: .* = \(.*\) frames.*/\1/p' sheet | tr -d ,)" -le "$4"
+}
+
+check_row 20 24 16 886
+check_row 120 144 18 7790
