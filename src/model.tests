@@ -138,6 +138,23 @@ pub fn best_opening(stage: Stage, lap: [Stop]) -> (List<Size>, Size)? {
   (plates[..plates.size - 1], joins)
 }
 
+// Returns the frames of the quickest opening that just follows the lap from one of its stops, and
+// joins it at the stop after the last launch. Returns none if each of them drops a plate.
+pub fn quickest_following(stage: Stage, lap: [Stop]) -> Int? {
+  var quickest: Int? = none
+  for from in 0..lap.size {
+    var route = (lap[from..] + lap[..from]).map(stop => stop.plate)
+    while route[..route.size - 1].has(route[route.size - 1]) { _ = route.pop() }
+
+    joins = (from + route.size) % lap.size
+    if first_fall_after_launch(stage, whole_act(stage, route, lap, joins)) is not none { continue }
+    frames = opening_hands(stage, route, lap[joins].plate).size
+    quickest = min(frames, quickest else frames)
+  }
+
+  quickest
+}
+
 // Returns the first stop that allows the longest bow, and that bow's frames.
 pub fn longest_gap(stage: Stage, route: [Size]) -> (Size, Size) {
   var best: Size = 0, frames: Size = 0

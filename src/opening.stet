@@ -1,6 +1,6 @@
 // Judges an opening: either it hands every plate over to the round, or some plate is the first to
 // fall. As with a round, the search only proposes routes, and only `judge` can make an Opening.
-import ./round { Round, is_timed_opening, schedule_opening }
+import ./round { Round, is_timed_opening, next_index, schedule_opening }
 import ./show { Fall, Show, is_kept_up, runs_out }
 
 // `path` goes from bare poles until she takes hold at the stop of the show's round with the index
@@ -120,20 +120,24 @@ pub fn judge(take show: Show, route: [Size], joins: Size) -> Opening {
   Opening { show, path, joins, fall: first }
 }
 
-// She follows the round's order from its first stop, and joins at the stop after the last launch.
-pub fn plain_attempt(show: Show) -> Opening {
+// She follows the round's order from one of its stops, and joins at the stop after the last launch.
+pub fn following(show: Show, from: Size) -> Opening {
+  require from < show.round.stops.size
   claim identical(result.show, show)
 
   stops = show.round.stops
-  var route = List<Size>(), launched = Set<Size>()
+  var route = List<Size>(), launched = Set<Size>(), next = from
   while launched.size < show.stage.plates.size {
-    plate = stops[route.size].plate
+    plate = stops[next].plate
     launched.add(plate)
     route.push(plate)
+    next = next_index(next, stops.size)
   }
 
-  judge(show, route, route.size % stops.size)
+  judge(show, route, next)
 }
+
+pub fn plain_attempt(show: Show) -> Opening { following(show, 0) }
 
 // Whether the stop of the path with this index is her first at its plate.
 pub fn Opening.is_launch(self, index: Size) -> Bool {

@@ -218,6 +218,14 @@ fn work_limit(stage: Stage, settings: Settings) -> Int {
 pub fn plan(show: Show, settings: Settings = Settings {}) -> Opening {
   claim identical(result.show, show)
 
+  // If following the round from any stop would start the act, she gets an opening that's no longer.
+  claim every from in 0..show.round.stops.size {
+    followed = opening.following(show, from)
+    if followed.fall is none {
+      result.fall is none and result.path.frames <= followed.path.frames
+    }
+  }
+
   plain = opening.plain_attempt(show)
   var search = Search(show.stage), rng = random.new(settings.seed)
   if plain.fall is none {

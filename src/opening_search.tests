@@ -76,6 +76,31 @@ test "a search that's cut short still gives the plain attempt as an opening, if 
   expect found.fall is none and found.route() == [4, 3, 2, 1, 0]
 }
 
+test "a larger stage's opening is no longer than following the round, however brief the search" (
+  seed: u16,
+) {
+  var rng = random.new(seed), stage = row(List.filled(5 + rng.below(4), (0, 1, 1)))
+  for edit plate in stage.plates {
+    plate.spot.x = rng.below(4) * 1000
+    plate.lasts = 15 + rng.below(30)
+    plate.launch = if rng.below(4) == 0 { 1 + rng.below(30) } else { 1 }
+  }
+
+  bow_limit = if seed % 2 == 0 { none } else { 0 }
+  show = search.plan(stage, Settings { seed, bow_limit, changes: 10, budget: 1000 }).show
+  if show.fall is not none { return }
+
+  quickest = model.quickest_following(stage, show.round.stops)
+  for opening_budget in [0, 5000, 50_000] {
+    found = plan(show, Settings { seed, opening_budget: Size(opening_budget) })
+    if quickest is some(frames) { expect found.fall is none and found.path.frames <= frames }
+    if found.fall is not none {
+      plain = opening.plain_attempt(show)
+      expect (found.route(), found.joins) == (plain.route(), plain.joins)
+    }
+  }
+}
+
 test "a stage of hundreds of plates gets more work" {
   settings = Settings { opening_budget: 10, effort: 2 }
   expect work_limit(row([(0, 9, 1); 5]), settings) == 20
