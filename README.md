@@ -46,10 +46,12 @@ and can't be less. `--opening` finds the same round, and then a way to launch ev
 it. The cue sheet ends with that opening. The picture plays it once, and then repeats the round.
 
 With up to four plates, it's the opening with the fewest frames. With more, the search takes up to 3
-seconds for 20 plates and 20 for 300, and gives the shortest that it saw. It may miss one on a tight
-stage, where `--effort 10` or another `--seed` can help. If it finds none, she's shown the plain
-attempt, which launches the plates in the round's order, and the first plate to fall in it. The
-picture holds the opening and two laps, so it's several times the size.
+seconds for 20 plates and 20 for 300, and gives the shortest that it saw. If she can just follow the
+round from one of its stops, launching each plate as she comes to it, the opening is never longer
+than that. It may miss any other on a tight or a large stage, where `--effort 10` or another `--seed`
+can help. If it finds none, she's shown the plain attempt, which follows the round from its first
+stop, and the first plate to fall in it. The picture holds the opening and two laps, so it's several
+times the size.
 
 ## In time with the band
 
@@ -74,8 +76,8 @@ factors a tempo shares with 1,500, the more laps fit it. If one doesn't fit, a n
 
 The proofs are about the plan, in whole frames and millimetres: the timed route, and what she does in
 each frame. Reading the stage file comes before that, and writing the cue sheet and the SVG comes
-after, so those are only tested. Nothing proves that a route or an opening is found when there is
-one, or that a run can't panic.
+after, so those are only tested. Nothing proves that a route is found when there is one, or an
+opening that doesn't just follow the round, or that a run can't panic.
 
 **Checked on every run, by a check that's proved** (src/show.stet):
 - In an accepted loop, no plate waits longer than it lasts, including across the seam.
@@ -106,6 +108,9 @@ If the check disagreed with the search, the program would panic before it wrote 
 - In an opening, her first visit to a plate takes its launch time, and each later one its spin time.
   Each run has just the frames that it needs, and there's no bow (src/round.stet). Running, launching
   and spinning add up to its exact frame count, but the split between them is only tested.
+- If following the round from any of its stops drops no plate, she's given an opening that's no
+  longer, whatever the seed or effort (src/opening_search.stet). That the routes which are tried do
+  follow the round is only tested.
 - The frames that are planned for the picture cover just one lap, or the opening and two laps, or
   end with a pause after the fall. Until any fall, each has her at the right stop, doing the right
   thing (src/film.stet).
@@ -132,8 +137,9 @@ If the check disagreed with the search, the program would panic before it wrote 
   the shortest route, or the longest bow that any route allows. That the best attempt is the least
   late is tested on one stage, and that a lasting plate doesn't drag the route out on another.
 - That an opening is found. On stages of up to four plates, it's compared with a complete search,
-  ties included. On larger ones, nothing checks how short it is. That a failed opening is the plain
-  attempt, and that `--opening` and launches leave the round as it was, are also only tested.
+  ties included. On larger ones, it's only compared with following the round. That a failed opening
+  is the plain attempt, and that `--opening` and launches leave the round as it was, are also only
+  tested.
 - That `--tempo` leaves the route, the gap and a failed attempt as they were, that the sheet prints
   the right count of beats, and that the SVG's lap takes that long. The fitted bow is also compared
   with the model's, which tries longer bows as well as shorter ones.

@@ -117,6 +117,13 @@ fn run(options: Options) -> u8 {
       and if written_opening is some(given) { identical(given.show, written.show) }
   }
 
+  // It's the opening that was planned.
+  claim before write(_, written_opening, _) {
+    if written_opening is some(given) {
+      any opening_search.plan(_, _) returned found { identical(found, given) }
+    }
+  }
+
   // Her bow is as long as the gap, --bow and --tempo allow, to the frame.
   claim before write(written, _, _) {
     search.bows_up_to(written, options.bow.map(time => frames.within(time.ms())))

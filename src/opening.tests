@@ -27,6 +27,19 @@ test "the plain attempt joins at the stop after the last launch, which may be th
   expect plain_attempt(pair(9).show).route() == [0, 1] and plain_attempt(pair(9).show).joins == 0
 }
 
+test "following the round from any stop keeps to its order, and joins after the last launch" (
+  sample: Sample,
+) {
+  show = sample.tidy(none).show
+  lap = show.round.stops.map(stop => stop.plate)
+  for from in 0..lap.size {
+    followed = following(show, from)
+    count = followed.route().size
+    expect followed.route() == (lap + lap)[from..from + count]
+    expect followed.is_launch(Size(count - 1)) and followed.joins == (from + count) % lap.size
+  }
+}
+
 test "agrees with playing the opening and three laps a frame at a time" (
   sample: Sample,
   limit: Life?,

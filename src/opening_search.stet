@@ -214,17 +214,9 @@ fn work_limit(stage: Stage, settings: Settings) -> Int {
   settings.opening_budget * settings.effort * max(stage.plates.size.pow(3) / 1_000_000, 1)
 }
 
-// Returns the best opening that it finds for an endless show, or else the plain attempt.
-pub fn plan(show: Show, settings: Settings = Settings {}) -> Opening {
+// Returns the best opening that the search comes to, or else the plain attempt.
+fn searched(show: Show, settings: Settings) -> Opening {
   claim identical(result.show, show)
-
-  // If following the round from any stop would start the act, she gets an opening that's no longer.
-  claim every from in 0..show.round.stops.size {
-    followed = opening.following(show, from)
-    if followed.fall is none {
-      result.fall is none and result.path.frames <= followed.path.frames
-    }
-  }
 
   plain = opening.plain_attempt(show)
   var search = Search(show.stage), rng = random.new(settings.seed)
@@ -251,4 +243,27 @@ pub fn plan(show: Show, settings: Settings = Settings {}) -> Opening {
   found = opening.judge(show, best.route[..best.route.size - 1], best.joins)
   if found.fall is not none { panic("the search misjudged its own opening") }
   found
+}
+
+// Returns the best opening that it finds for an endless show, or else the plain attempt.
+pub fn plan(show: Show, settings: Settings = Settings {}) -> Opening {
+  claim identical(result.show, show)
+
+  // If following the round from any stop would start the act, she gets an opening that's no longer.
+  claim every from in 0..show.round.stops.size {
+    followed = opening.following(show, from)
+    if followed.fall is none {
+      result.fall is none and result.path.frames <= followed.path.frames
+    }
+  }
+
+  // A search that's cut short can miss even these. On a tie, its own opening stands.
+  var best = searched(show, settings)
+  for from in 0..show.round.stops.size {
+    followed = opening.following(show, from)
+    if followed.fall is not none { continue }
+    if best.fall is not none or followed.path.frames < best.path.frames { best = followed }
+  }
+
+  best
 }
