@@ -495,6 +495,15 @@ test "a tempo shortens the bow until the lap is whole beats" with scenarios {
   expect_fitted(saucer_and_dish, "--tempo 120", sheet)
 }
 
+test "the star gives the bow that she takes, and the chart the whole gap" with scenarios {
+  (options, words) =
+    each(("--tempo 120", "2.60 s to bow"), ("--bow 1s", "1.00 s to bow"), ("--bow 0s", "no bow"))
+  with_tool(() => {
+    svg = run_command("- {options}", input: saucer_and_dish).stdout
+    expect (svg.count(">{words}<"), svg.count(">longest gap: 3.00 s<")) == (1, 1)
+  })
+}
+
 test "of two bows that are as near, the shorter is taken" with scenarios {
   sheet = """
     Found an endless round of 2 stops.
