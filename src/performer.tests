@@ -1,8 +1,10 @@
 // These tests watch her in the finished picture, and compare what she does with the model.
 import ./model
+import ./opening_search
 import ./picture
 import ./samples { Life, Sample, trio }
 import ./search { Act }
+import ./tempo { Tempo }
 import ./viewer { Pixel, Screen }
 
 // Where she stands to work a pole: to its left, by a distance that shrinks with the pole.
@@ -73,13 +75,40 @@ test "the star is at the longest gap, and she's cheered just while she bows" (
     expect stars.size == min(gap, 1)
     star = stars.first() else continue
     expect is_near(screen.at(star, 0), beside(screen, route[after]))
-    expect screen.saying("{(F64(gap) / 25.0).to_fixed(2)} s to bow").size == 1
 
     start = model.lets_go(stage, route, after)
     cheers = screen.saying("Brava!")
     for frame in 0..screen.frames {
       is_bowing = start <= frame < start + min(gap, limit else gap)
       expect cheers.any(cheer => screen.is_shown(cheer, frame)) == is_bowing
+    }
+  }
+}
+
+test "the time at the star is how long she's seen to bow in a lap, whatever shortened it" (
+  sample: Sample,
+  limit: Life?,
+  given: Tempo,
+) {
+  for planned in [trio().show, sample.tidy(none).show] {
+    route = planned.round.stops.map(stop => stop.plate)
+    tempos: List<Tempo?> = [none, given, 300, 120]
+    for tempo in tempos {
+      act = search.with_bow(planned.stage, route, limit, tempo)
+      for opened in [none, some(opening_search.plan(act.show))] {
+        if opened?.fall is not none { continue }
+        screen = Screen(picture.draw(act, opened))
+        star = screen.all("d", "M0 -26L").first() else continue
+
+        cheers = screen.saying("Brava!")
+        var bowed = 0
+        for frame in screen.frames - act.show.round.frames..screen.frames {
+          if cheers.any(cheer => screen.is_shown(cheer, frame)) { bowed += 1 }
+        }
+
+        words = if bowed == 0 { "no bow" } else { "{(F64(bowed) / 25.0).to_fixed(2)} s to bow" }
+        expect screen.saying(words).map(text => screen.parent(text)) == [screen.parent(star)]
+      }
     }
   }
 }
