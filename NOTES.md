@@ -17,6 +17,7 @@ None.
 11. When I'm told that a lap is so many beats, it's exactly that long, on the sheet and in the picture, so I never drift from the band.
 12. `--out` never destroys anything but an earlier picture.
 13. If following the round would start my act, I'm given an opening at least that short, whatever the seed or effort. To follow the round is to do as the plain attempt does, but from any of its stops.
+14. The time at the star is the bow that I take.
 
 ## Other rules
 - A wait runs from the end of a launch or a spin until she takes hold of the pole again, so a plate can't fall while she is spinning it. A wait of exactly as long as the plate lasts is allowed.

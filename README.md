@@ -22,7 +22,8 @@ word that begins with a digit, a sign or a point. So `Dish launch 5` is refused 
 
 The picture runs at 25 frames a second. Wobbles grow as plates slow, and a red glow warns of a near
 disaster. A star on the floor marks the longest gap, which she fills with bows unless `--bow` or
-`--tempo` shortens them. A chart below the stage shows each plate's spin and its closest call.
+`--tempo` shortens them. The star gives the bow that she takes, or says `no bow`. A chart below the
+stage shows the whole gap's length, and each plate's spin and its closest call.
 
 Each time is rounded to a whole frame, against her. So a loop also works by the clock, but a stage
 that only just works by the clock may have no route in frames. Two plates 2 m apart, with `speed 2`
@@ -127,7 +128,7 @@ If the check disagreed with the search, the program would panic before it wrote 
 - The cue sheet's words and tables, against a frame-by-frame model (src/model.tests).
 - The picture. Tests play the finished SVG a frame at a time (src/viewer.tests), on stages of up to
   four plates, and compare it with that model. That covers its length and its seam, where she stands
-  and runs, the star and the chart's band at the gap, wobbles that grow as plates slow, the near
+  and runs, the star and its time, the chart's band, wobbles that grow as plates slow, the near
   disasters, and which plate falls and when. In a loop, she and the words stay in the picture, going
   by a guess at the font's width. No test uses a browser, or judges how it looks. From bare poles,
   they play the opening and three laps, and check when each plate appears, its wobble and glow, where

@@ -132,11 +132,13 @@ pub fn route(film: Film, view: View) -> Html {
     """
 }
 
-// Marks the place of the longest gap with a star.
+// Marks the place of the longest gap with a star, and says how long she bows there.
 pub fn bow_mark(film: Film, view: View, gap: Bow) -> Html {
   if gap.frames == 0 { return "" }
 
-  place = place_at(film, view, film.show.round.stops[gap.after].plate)
+  stop = film.show.round.stops[gap.after]
+  place = place_at(film, view, stop.plate)
+  words = if stop.bow == 0 { "no bow" } else { "{frames.seconds(stop.bow)} s to bow" }
 
   // The words go on the side that she bows to. On the right, they have to clear the pole.
   (cheer_x, label_x) = if bow_facing(place) < 0.0 { (-36, -80) } else { (92, 100) }
@@ -145,7 +147,7 @@ pub fn bow_mark(film: Film, view: View, gap: Bow) -> Html {
     """
   place.draw("""
     <path transform="scale(1.25 0.45)" d="M0 -26L7 -9L25 -8L11 4L15 21L0 12L-15 21L-11 4L-25 -8L-7 -9Z" fill="#ffd23f"/>
-    <text x="{label_x}" y="4" font-size="12" font-style="italic" fill="#ffd23f" text-anchor="middle">{frames.seconds(gap.frames)} s to bow</text>
+    <text x="{label_x}" y="4" font-size="12" font-style="italic" fill="#ffd23f" text-anchor="middle">{words}</text>
     {smil.shown(film.beats.map(beat => beat.doing is :bowing), cheer, film.lead_in)}
     """)
 }
