@@ -1,5 +1,6 @@
 // These tests run the real main on a simulated machine.
 import server/scenarios { CommandResult, read_file, read_file_bytes, run_command, write_file }
+import ./viewer { Screen }
 
 const duo = """
   speed 2
@@ -158,6 +159,43 @@ test "with no route, says so and names the plate that falls" with scenarios {
       "In the best attempt, Saucer falls at 3.36 s, 0.04 s before she gets to it.",
     ]
     expect result.stdout.contains("3.00 s  0.04 s late")
+  })
+}
+
+test "a steady plate doesn't hide the one that falls at the same spot" with scenarios {
+  stage = """
+    speed 2
+    plate Saucer at 0 0 lasts 3 spin 0.4
+    plate Dish at 2 0 lasts 9 spin 0.4
+    plate Bowl at 4 1 lasts 9 spin 0.6
+    plate Platter at 0 0 lasts 14 spin 0.6
+    """
+  sheet = """
+    No route found: every order of visits drops a plate.
+    In the best attempt, Saucer falls at 3.40 s, 1.76 s before she gets to it.
+    One lap: 154 running + 60 spinning + 0 bowing = 214 frames (8.56 s)
+
+    seconds  frame  plate    spin  bow  run
+       0.00      0  Saucer     10        52
+       2.48     62  Bowl       15        52
+       5.16    129  Saucer     10         0
+       5.56    139  Platter    15        25
+       7.16    179  Dish       10        25
+
+    plate    visits    lasts  longest wait  margin
+    Saucer        2   3.00 s        4.76 s  1.76 s late
+    Dish          1   9.00 s        8.16 s  0.84 s
+    Bowl          1   9.00 s        7.96 s  1.04 s
+    Platter       1  14.00 s        7.96 s  6.04 s
+
+    """
+  with_tool(() => {
+    expect run_command("- -o a.svg", input: stage) == CommandResult { exit_code: 1, stdout: sheet }
+    screen = Screen(read_file("a.svg") else panic("no picture"))
+    names = ["Saucer", "Platter"].map(name => screen.saying(name)[0])
+    plates = names.map(name => screen.one("r", "34", inside: screen.parent(name)))
+    expect not screen.circle_area(plates[0], 82).overlaps(screen.circle_area(plates[1], 82))
+    expect not screen.words_area(names[0], 82).overlaps(screen.words_area(names[1], 82))
   })
 }
 

@@ -7,6 +7,18 @@ pub data Pixel { x: F64, y: F64 }
 
 pub fn Pixel.distance(self, other: Pixel) -> F64 { (@x - other.x).hypot(@y - other.y) }
 
+// A rectangle on the screen.
+pub data Area { left: F64, right: F64, top: F64, bottom: F64 }
+
+pub fn Area.around(points: [Pixel]) -> Area {
+  (xs, ys) = (points.map(point => point.x).sorted(), points.map(point => point.y).sorted())
+  Area { left: xs[0], right: xs[xs.size - 1], top: ys[0], bottom: ys[ys.size - 1] }
+}
+
+pub fn Area.overlaps(self, other: Area) -> Bool {
+  @left < other.right and other.left < @right and @top < other.bottom and other.top < @bottom
+}
+
 // `begin` and `length` are in frames. `values` has its numbers for each frame and the end.
 data Animation { tag: html.Tag, begin: Int, length: Int, values: List<List<F64>> }
 
@@ -183,8 +195,8 @@ fn Screen.style(self, node: Size, name: Str) -> Str? {
   @lineage(node).filter_map(outer => @nodes[outer].tag.get(name)).first()
 }
 
-// Returns the two ends of some words, taking a letter to be half as wide as the font is high.
-fn Screen.ends(self, text: Size, frame: Int) -> List<Pixel> {
+// Returns the area of some words, taking a letter to be half as wide as the font is high.
+pub fn Screen.words_area(self, text: Size, frame: Int) -> Area {
   size = numbers(@style(text, "font-size") else panic("no font size"))[0]
   width = F64(unicode.display_width(@nodes[text].text)) * size / 2.0
   start = numbers(@nodes[text].tag.get("x") else "0")[0] - match @style(text, "text-anchor") {
@@ -193,7 +205,27 @@ fn Screen.ends(self, text: Size, frame: Int) -> List<Pixel> {
     else => 0.0
   }
 
-  [@at(text, frame, x: start), @at(text, frame, x: start + width)]
+  baseline = numbers(@nodes[text].tag.get("y") else "0")[0]
+  Area.around([
+    @at(text, frame, x: start, y: baseline - 0.8 * size),
+    @at(text, frame, x: start + width, y: baseline + 0.2 * size),
+  ])
+}
+
+// Returns the area of a circle, however it's squashed and tilted.
+pub fn Screen.circle_area(self, circle: Size, frame: Int) -> Area {
+  radius = @number(circle, "r")
+  y = numbers(@nodes[circle].tag.get("cy") else "0")[0]
+  center = @at(circle, frame, y: y)
+  (side, foot) = (@at(circle, frame, x: radius, y: y), @at(circle, frame, y: y + radius))
+  across = (side.x - center.x).hypot(foot.x - center.x)
+  down = (side.y - center.y).hypot(foot.y - center.y)
+  Area {
+    left: center.x - across,
+    right: center.x + across,
+    top: center.y - down,
+    bottom: center.y + down,
+  }
 }
 
 // Returns the words that run off a side of the picture.
@@ -201,9 +233,9 @@ pub fn Screen.cut_words(self) -> List<Text> {
   width = numbers(attribute(@nodes[0].tag, "viewbox"))[2]
   var cut = List<Text>()
   for i, node in @nodes {
-    if node.tag.name == "text" and @ends(i, 0).any(end => not (0.0 <= end.x <= width)) {
-      cut.push(node.text)
-    }
+    if node.tag.name != "text" { continue }
+    area = @words_area(i, 0)
+    if area.left < 0.0 or area.right > width { cut.push(node.text) }
   }
 
   cut
