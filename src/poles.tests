@@ -1,9 +1,11 @@
 // These tests watch the plates in the finished picture, and compare them with the model.
+import random
 import ./model
 import ./picture
 import ./samples { Life, Sample, doomed, trio }
 import ./search { Act }
-import ./viewer { Screen }
+import ./stage { Spot }
+import ./viewer { Area, Screen }
 
 // What the audience sees of a plate as a frame begins, beside what the model says of it.
 data Sight {
@@ -147,6 +149,102 @@ test "poles stand as they were laid out, from left to right and from front to ba
 
       // What's nearer is painted later.
       if one.spot.y < other.spot.y { expect screen.pole(i) > screen.pole(j) }
+    }
+  }
+}
+
+// The elements that show one plate.
+data Parts { name: Size, face: Size, underside: Size, glow: Size, warning: Size }
+
+fn parts_of(screen: Screen, plate_name: Str) -> Parts {
+  name = screen.saying(plate_name)[0]
+  pole = screen.parent(name)
+  Parts {
+    name,
+    face: screen.one("r", "34", inside: pole),
+    underside: screen.one("r", "32", inside: pole),
+    glow: screen.one("fill", "url(#alarm)", inside: pole),
+    warning: screen.one("font-size", "30", inside: pole),
+  }
+}
+
+// Returns the areas that mustn't be covered.
+fn Parts.areas(self, screen: Screen, frame: Int) -> List<Area> {
+  [
+    screen.circle_area(@face, frame),
+    screen.circle_area(@underside, frame),
+    screen.words_area(@name, frame),
+    screen.words_area(@warning, frame),
+  ]
+}
+
+fn any_overlap(these: [Area], those: [Area]) -> Bool {
+  these.any(one => those.any(other => one.overlaps(other)))
+}
+
+// Returns a loop in which every plate nearly falls, and the two to four that share a spot. They may
+// be anywhere in the file, and anywhere on the floor.
+fn sharing_a_spot(seed: u16) -> (Act, List<Size>) {
+  var rng = random.new(seed)
+  count = 2 + rng.below(3)
+  var stage = samples.row(List.filled(count + rng.below(7), (0, 0, 1)))
+  stage.speed = 100_000
+
+  names = ["P", "Saucer ", "Great Grandmother's Willow Pattern ", "おばあさんの青い柳模様の皿"]
+  shared = Spot { x: rng.below(3) * 4000, y: rng.below(3) * 2000 }
+  var route = List.filled_by(stage.plates.size, plate => Size(plate))
+  rng.shuffle(edit route)
+  for turn, plate in route {
+    apart = Spot { x: rng.below(9) * 1000, y: rng.below(5) * 1000 + 1 }
+    stage.plates[plate].spot = if turn < count { shared } else { apart }
+    stage.plates[plate].name = "{names[rng.below(names.size)]}{plate}"
+  }
+
+  held = model.hands(stage, route, 0, 20)
+  for plate in route { stage.plates[plate].lasts = model.longest_wait(held, plate) }
+  (search.with_bow(stage, route, none), route[..count])
+}
+
+test "at a shared spot nothing covers a plate or a name, and each has its own name and glow" (
+  seed: u16,
+) {
+  (act, sharing) = sharing_a_spot(seed)
+  screen = Screen(picture.draw(act))
+  all = sharing.map(plate => parts_of(screen, act.show.stage.plates[plate].name))
+  (plume, cheer) = (screen.one("d", "M-5 -54Q"), screen.saying("Brava!")[0])
+  for frame in 0..screen.frames {
+    areas = all.map(parts => parts.areas(screen, frame))
+    for i, parts in all {
+      [face, underside, name, _] = areas[i] else panic("four areas")
+      for j in 0..i { expect not any_overlap(areas[i], areas[j]) }
+      expect not any_overlap([face, underside], [name])
+
+      // They're in the picture, and under its heading.
+      expect areas[i].all(area => area.left >= 0.0 and area.right <= 960.0 and area.top > 59.0)
+
+      // The name is just under its plate, and isn't as close under any other.
+      center = screen.at(parts.face, frame)
+      expect name.left < center.x + 5.0 and center.x - 5.0 < name.right and center.y < name.top
+      for j, other in all {
+        there = screen.at(other.face, frame)
+        if j != i and name.left < there.x < name.right { expect there.y < center.y }
+      }
+
+      // The glow is round its own plate, and fades out well before the middle of any other.
+      glow = screen.at(parts.glow, frame)
+      reach = screen.at(parts.glow, frame, x: 58.0).distance(glow)
+      for j, other in all {
+        distance = screen.at(other.face, frame).distance(glow)
+        expect if j == i { distance < 0.2 * reach } else { distance > 1.4 * reach }
+      }
+
+      // While she's there, neither she nor her cheer is in the way.
+      if screen.at(screen.feet(), frame).distance(screen.at(parts.name, frame, x: -26.0)) < 2.0 {
+        expect screen.at(plume, frame, x: -22.0, y: -69.0).y > name.bottom
+        if screen.is_shown(cheer, frame) {
+          expect not any_overlap([screen.words_area(cheer, frame)], areas[i])
+        }
+      }
     }
   }
 }
