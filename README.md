@@ -25,6 +25,9 @@ disaster. A star on the floor marks the longest gap, which she fills with bows u
 `--tempo` shortens them. The star gives the bow that she takes, or says `no bow`. A chart below the
 stage shows the whole gap's length, and each plate's spin and its closest call.
 
+Up to four poles that share a spot fan out from it, each with its name under its plate, so that all
+can be seen. Five or more at one spot may overlap, and so may poles that are merely close.
+
 Each time is rounded to a whole frame, against her. So a loop also works by the clock, but a stage
 that only just works by the clock may have no route in frames. Two plates 2 m apart, with `speed 2`
 and `lasts 2.5 spin 0.5`, are refused for that reason.
@@ -133,6 +136,8 @@ If the check disagreed with the search, the program would panic before it wrote 
   by a guess at the font's width. No test uses a browser, or judges how it looks. From bare poles,
   they play the opening and three laps, and check when each plate appears, its wobble and glow, where
   she is, the heading and the playhead, and that nothing jumps.
+- That the plates and names at a shared spot are clear of each other and of her, and that each glow
+  is round its own plate. That's played on stages of up to ten plates, with the same guess at the font.
 - That the search finds a route. On stages of up to four plates, which last up to 40 frames, it's
   compared with a complete search, as is its answer that every order drops a plate. It needn't find
   the shortest route, or the longest bow that any route allows. That the best attempt is the least

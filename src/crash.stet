@@ -33,18 +33,24 @@ fn shard(index: Int, color: Str, shares: [F64]) -> Html {
   smil.moved(flight, smil.turned(shares.map(share => share * F64(200 + index * 70)), piece))
 }
 
-// `plate` is drawn where it sits on a pole of this height, and is taken from there.
-pub fn draw(film: Film, fall: Fall, plate: Html, height: F64, color: Str) -> Html {
+// `plate` is drawn where it sits on the tip of its pole, and is taken from there.
+pub fn draw(film: Film, fall: Fall, plate: Html, tip: Point, color: Str) -> Html {
   lands = fall.frame + drop_frames
   path = progress(film, fall.frame, drop_frames)
-    .map(share => Point { x: landing.x * share, y: (height + landing.y) * share * share })
+    .map(share => Point { x: landing.x * share, y: (landing.y - tip.y) * share * share })
   whole = smil.shown(List.filled_by(film.length(), frame => frame < lands), smil.moved(path, plate))
 
   scatter = progress(film, lands, scatter_frames)
   shards = List.filled_by(shard_count, index => shard(index, color, scatter))
   wreck: Html = """
     {shards}
-    <text y="{smil.number(-height - 14.0)}" font-size="26" font-weight="bold" fill="#ff6b5e" text-anchor="middle">CRASH!</text>
+    <text y="{smil.number(tip.y - 14.0)}" font-size="26" font-weight="bold" fill="#ff6b5e" text-anchor="middle">CRASH!</text>
     """
-  "{whole}{from_frame(film, lands, wreck)}"
+  below_tip: Html = if tip.x == 0.0 {
+    wreck
+  } else {
+    "<g transform=\"translate({smil.number(tip.x)} 0)\">{wreck}</g>"
+  }
+
+  "{whole}{from_frame(film, lands, below_tip)}"
 }

@@ -6,6 +6,7 @@ import ./film { Film }
 import ./opening { Opening }
 import ./performer
 import ./poles
+import ./rigging
 import ./round { Bow }
 import ./search { Act }
 import ./smil
@@ -17,7 +18,8 @@ const scenery: Html = embed "scenery.html"
 // paints, so there's a copy of the performer after each pole, which shows while she's at that
 // depth.
 fn cast(film: Film, view: View) -> List<Html> {
-  places = film.show.stage.plates.map(plate => view.place(plate.spot))
+  rigged = rigging.rig(film.show.stage, view)
+  places = rigged.map(pole => pole.place)
   var order = List.filled_by(places.size, plate => Size(plate))
   order.sort_by(plate => places[plate].point.y)
 
@@ -29,7 +31,7 @@ fn cast(film: Film, view: View) -> List<Html> {
   figure = performer.draw(stances, film.lead_in)
   var layers: List<Html> = ["<defs><g id=\"performer\">{figure}</g></defs>"]
   for depth, plate in order {
-    layers.push(poles.draw(film, plate, places[plate]))
+    layers.push(poles.draw(film, plate, rigged[plate]))
     is_here = poles_behind.map(count => count == depth + 1)
     layers.push(smil.shown(is_here, "<use href=\"#performer\"/>", film.lead_in))
   }

@@ -91,7 +91,8 @@ test "a failed attempt says so, and breaks one plate after it falls" (sample: Sa
 
   expect_length(svg, fall.frame + 75)
   expect svg.contains(">No route found<") and svg.contains("P{fall.plate} falls at")
-  pole = poles.draw(Film(act.show), fall.plate, View(act.show.stage).place(Spot { x: 0, y: 0 }))
+  rigged = rigging.rig(act.show.stage, View(act.show.stage))
+  pole = poles.draw(Film(act.show), fall.plate, rigged[fall.plate])
   expect pole.text().contains("CRASH!")
 }
 

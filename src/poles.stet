@@ -1,10 +1,9 @@
 // Draws a pole and its wobbling plate.
 import markup
-import unicode
 import ./crash
 import ./film { Film, Wobble, wobbles }
+import ./rigging { Pole }
 import ./smil { Point, number }
-import ./view { Place }
 
 const colors: List<Text> = [
   "#ffd166", "#2ec4b6", "#f78fb3", "#6fa8ff", "#ff9248", "#a5e06a", "#c59bff", "#7fe3f5",
@@ -14,9 +13,6 @@ pub fn color(plate: Size) -> Text { colors[plate % colors.size] }
 
 // A plate that has used this much of its time is a near disaster.
 pub const alarming = 0.85
-
-// Poles have three heights, so that neighbors' plates are less likely to overlap.
-fn pole_height(plate: Size) -> F64 { 132.0 + 15.0 * F64(plate % 3) }
 
 // A plate from above. Its pattern is uneven, so that the eye can follow it round.
 fn face(plate: Size) -> Html {
@@ -41,35 +37,42 @@ fn wobbling_plate(plate: Size, seen: [Wobble], lead_in: Size) -> Html {
   smil.turned(tilts, smil.scaled(openings, dish, lead_in), lead_in)
 }
 
-fn alarm(height: F64) -> Html {
+fn alarm(tip: Point) -> Html {
   """
-    <g transform="translate(0 {number(-height)})">
-    <circle r="58" fill="url(#alarm)"/>
+    <g transform="translate({number(tip.x)} {number(tip.y)})">
+    <circle r="{number(rigging.glow_radius)}" fill="url(#alarm)"/>
     <text y="-34" font-size="30" font-weight="bold" fill="#ffe9e3" text-anchor="middle">!</text>
     </g>
     """
 }
 
-// A name is centered under its pole, unless it would then run off the picture. The viewer chooses
-// the font, so its width is a generous guess.
-fn name_tag(name: Str, place: Place) -> Html {
-  half_width = F64(unicode.display_width(name)) * 3.7
-  shift = max(half_width - place.room_to_left(), 0.0) - max(half_width - place.room_to_right(), 0.0)
-  """
-    <text x="{number(shift)}" y="23" font-size="13" fill="#fff3dc" text-anchor="middle">{name}</text>
+// In a fan, a name has its plate's color, and a dark edge to set it off from the poles behind it.
+fn name_tag(name: Str, plate: Size, pole: Pole) -> Html {
+  (x, y) = (number(pole.tag.x), number(pole.tag.y))
+  if pole.is_fanned {
     """
+      <text x="{x}" y="{y}" font-size="13" fill="{color(plate)}" stroke="#1b1238" stroke-width="4" stroke-linejoin="round" paint-order="stroke" text-anchor="middle">{name}</text>
+      """
+  } else {
+    """
+      <text x="{x}" y="{y}" font-size="13" fill="#fff3dc" text-anchor="middle">{name}</text>
+      """
+  }
 }
 
-pub fn draw(film: Film, plate: Size, place: Place) -> Html {
+pub fn draw(film: Film, plate: Size, pole: Pole) -> Html {
   fades = film.fades(plate)
 
   // Each plate has its own angle at the seam, or they'd give it away by lining up there.
   seen = wobbles(fades, F64(plate * 137 % 360).to_radians(), film.lead_in)
-  height = pole_height(plate)
-  var sways = seen.map(wobble => -wobble.swing / 11.0 * wobble.turn.sin())
+  tip = pole.tip
+
+  // A fan's long poles sway through less of an angle, so that each plate keeps to its own room.
+  stiffness = if pole.is_fanned { tip.x.hypot(tip.y) / 10.0 } else { 11.0 }
+  var sways = seen.map(wobble => -wobble.swing / stiffness * wobble.turn.sin())
   var danger = fades.map(fade => max(fade - alarming, 0.0) / (1.0 - alarming))
   var top: Html = """
-    <g transform="translate(0 {number(-height - 3.0)})">{wobbling_plate(plate, seen, film.lead_in)}</g>
+    <g transform="translate({number(tip.x)} {number(tip.y - 3.0)})">{wobbling_plate(plate, seen, film.lead_in)}</g>
     """
 
   if film.presence(plate) is some(shares) {
@@ -80,7 +83,7 @@ pub fn draw(film: Film, plate: Size, place: Place) -> Html {
   }
 
   if film.fall is some(fall) and fall.plate == plate {
-    top = crash.draw(film, fall, top, height, color(plate))
+    top = crash.draw(film, fall, top, tip, color(plate))
 
     // The pole comes to rest once it's bare.
     for frame in fall.frame + 1..sways.size {
@@ -89,18 +92,19 @@ pub fn draw(film: Film, plate: Size, place: Place) -> Html {
     }
   }
 
+  line = if tip.x == 0.0 { "V{number(tip.y)}" } else { "L{number(tip.x)} {number(tip.y)}" }
   swaying = smil.turned(
     sways,
     """
-      <path d="M0 0V{number(-height)}" stroke="#f1d9a7" stroke-width="2.6"/>{top}
+      <path d="M0 0{line}" stroke="#f1d9a7" stroke-width="2.6"/>{top}
       """,
     film.lead_in,
   )
-  place.draw("""
-    {smil.faded(danger.map(share => share.sqrt()), alarm(height), film.lead_in)}
+  pole.place.draw("""
+    {smil.faded(danger.map(share => share.sqrt()), alarm(tip), film.lead_in)}
     <ellipse cy="2" rx="22" ry="6" fill="#000" opacity="0.25"/>
     {swaying}
     <path d="M-13 1Q0 7 13 1L3 -13H-3Z" fill="{color(plate)}"/>
-    {name_tag(film.show.stage.plates[plate].name, place)}
+    {name_tag(film.show.stage.plates[plate].name, plate, pole)}
     """)
 }
