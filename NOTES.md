@@ -25,7 +25,7 @@ None.
 - The best attempt is the route that the search saw with the least total lateness in one lap. Its first plate may fall sooner than another route's would.
 - Times are in whole frames, and are rounded against her: how long a plate lasts goes down, and each launch, spin and run goes up. "Every order of visits drops a plate" is about those rounded times.
 - She runs in straight lines at a steady speed, and poles don't get in her way. Two poles may share a spot.
-- Poles share a spot only if their positions are equal. In a fan of two to four, the first in the file is the tallest and leans furthest toward the picture's middle, and each name has its plate's color. She spins them all from their common foot. Five or more stand upright.
+- Poles share a spot only if their positions are equal. In a fan of two to four, the first in the file is the tallest and leans furthest toward the picture's middle, and each name has its plate's color. She spins them all from their common foot. A fan leans to stay in the picture, and to cover as little as it can of other plates and names. Five or more stand upright.
 - She bows at one stop in each lap, just after a spin. Of two equally long gaps, the earlier is marked.
 - She bows to the left, except near the picture's left edge, where she and the star's words turn to the right. A long name moves inward from an edge, and the chart cuts it to 15 columns.
 - The chart's band covers the bow that she takes, and its label gives the whole gap. If there's a gap but she takes no bow, the band is a line.

@@ -248,3 +248,24 @@ test "at a shared spot nothing covers a plate or a name, and each has its own na
     }
   }
 }
+
+test "a fan leans away from a plate behind it, and from the next fan" {
+  spots: List<(Int, Int)> = each(
+    [(1, 0), (1, 0), (1, 1), (0, 0), (2, 0)],
+    [(0, 0), (0, 0), (1, 0), (1, 0)],
+    [(0, 0), (0, 0), (1, 0), (1, 0), (1, 0), (2, 1)],
+    [(0, 0), (2, 0), (0, 0), (2, 0), (0, 0), (2, 0), (0, 0), (2, 0)],
+  )
+  var stage = samples.row(spots.map(((x, _)) => (x, 20, 1)))
+  for plate, (_, y) in spots { stage.plates[plate].spot.y = y * 1000 }
+  route = List.filled_by(spots.size, plate => Size(plate))
+  stage.speed = 100_000
+  screen = Screen(picture.draw(search.with_bow(stage, route, none)))
+  all = stage.plates.map(plate => parts_of(screen, plate.name))
+  for frame in 0..screen.frames {
+    areas = all.map(parts => parts.areas(screen, frame)[..3].map(area => area))
+    for i in 0..all.size {
+      for j in 0..i { expect not any_overlap(areas[i], areas[j]) }
+    }
+  }
+}

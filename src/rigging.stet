@@ -54,7 +54,7 @@ fn fan(names: [Str], place: Place, slide: F64) -> List<Pole> {
   })
 }
 
-// Returns how far a fan's glows and names stick out of the picture.
+// Returns how far a fan's glows stick out of the picture, and how far its names do.
 fn overhang(poles: [Pole], names: [Str]) -> (F64, F64) {
   var glows = 0.0, tags = 0.0
   for i, pole in poles {
@@ -65,29 +65,73 @@ fn overhang(poles: [Pole], names: [Str]) -> (F64, F64) {
   (glows, tags)
 }
 
-// Returns the fan that leans the least, of those that best stay in the picture.
-fn best_fan(names: [Str], place: Place) -> List<Pole> {
+// A rectangle in the picture, by its middle and how far it reaches each way.
+data Patch { middle: Point, reach: Point }
+
+fn Patch.new(place: Place, middle: Point, reach: Point) -> Patch {
+  Patch {
+    middle: Point {
+      x: place.point.x + middle.x * place.size,
+      y: place.point.y + middle.y * place.size,
+    },
+    reach: Point { x: reach.x * place.size, y: reach.y * place.size },
+  }
+}
+
+// This is 0 if they're apart, and grows as they come together.
+fn Patch.overlap(self, other: Patch) -> F64 {
+  max(@reach.x + other.reach.x - (@middle.x - other.middle.x).abs(), 0.0)
+    * max(@reach.y + other.reach.y - (@middle.y - other.middle.y).abs(), 0.0)
+}
+
+// Returns the room that each pole's wobbling plate takes up, and the room for its name.
+fn patches(poles: [Pole], names: [Str]) -> List<Patch> {
+  var all = List<Patch>()
+  for i, pole in poles {
+    letters = Point { ..pole.tag, y: pole.tag.y - 4.0 }
+    all.push(Patch(pole.place, pole.tip, Point { x: plate_radius + 6.0, y: 22.0 }))
+    all.push(Patch(pole.place, letters, Point { x: half_width(names[i]), y: 7.0 }))
+  }
+
+  all
+}
+
+// Returns the fan that best stays in the picture, then covers the least, and then leans the least.
+fn best_fan(names: [Str], place: Place, taken: [Patch]) -> List<Pole> {
   var fans = List<List<Pole>>()
-  for quarters in 0..=2 * names.size {
+  for quarters in 0..=2 * most_in_fan {
     slide = spacing * F64(quarters) / 4.0
     fans.append([fan(names, place, slide), fan(names, place, -slide)])
   }
 
-  fans.min_by(poles => overhang(poles, names)) else panic("there's a fan")
+  best = fans.min_by(poles => {
+    covered = patches(poles, names).sum(patch => taken.sum(other => patch.overlap(other)))
+    (overhang(poles, names), covered)
+  })
+
+  best else panic("there's a fan")
 }
 
 // Returns each plate's pole.
 pub fn rig(stage: Stage, view: View) -> List<Pole> {
   plates = List.filled_by(stage.plates.size, plate => Size(plate))
+  names = stage.plates.map(plate => plate.name[..])
   var poles = plates.map(plate => upright(plate, view.place(stage.plates[plate].spot)))
-  for spot, sharing in plates.group_by(plate => stage.plates[plate].spot) {
-    if not (2 <= sharing.size <= most_in_fan) { continue }
-    names = sharing.map(plate => stage.plates[plate].name[..])
-    for rank, pole in best_fan(names, view.place(spot)) { poles[sharing[rank]] = pole }
+  groups = plates.group_by(plate => stage.plates[plate].spot)
+
+  // Every fan opens before any makes way, or the first would leave no room for the last.
+  for makes_way in [false, true] {
+    for spot, sharing in groups {
+      if not (2 <= sharing.size <= most_in_fan) { continue }
+      others = plates.filter(plate => makes_way and not sharing.has(plate))
+      taken = patches(others.map(plate => poles[plate]), others.map(plate => names[plate]))
+      fanned = best_fan(sharing.map(plate => names[plate]), view.place(spot), taken)
+      for rank, plate in sharing { poles[plate] = fanned[rank] }
+    }
   }
 
   for plate, edit pole in poles {
-    pole.tag.x += shift_into_view(pole.place, pole.tag.x, half_width(stage.plates[plate].name))
+    pole.tag.x += shift_into_view(pole.place, pole.tag.x, half_width(names[plate]))
   }
 
   poles
