@@ -269,3 +269,15 @@ test "a fan leans away from a plate behind it, and from the next fan" {
     }
   }
 }
+
+test "a plate that falls from a fan crashes under its own pole's tip" {
+  var stage = samples.row([(0, 30, 2); 4])
+  weak: Size = each(0..4)
+  stage.plates[weak].lasts = 1
+  act = search.plan(stage, search.Settings { changes: 10 })
+  expect act.show.fall?.plate == weak
+
+  screen = Screen(picture.draw(act))
+  tip = screen.at(parts_of(screen, "P{weak}").glow, 0)
+  expect (screen.at(screen.saying("CRASH!")[0], screen.frames).x - tip.x).abs() < 0.2
+}
