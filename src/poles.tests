@@ -220,7 +220,9 @@ test "at a shared spot nothing covers a plate or a name, and each has its own na
       expect not any_overlap([face, underside], [name])
 
       // They're in the picture, and under its heading.
-      expect areas[i].all(area => area.left >= 0.0 and area.right <= 960.0 and area.top > 59.0)
+      for area in areas[i] {
+        expect area.left >= 0.0 and area.right <= 960.0 and area.top > 59.0
+      }
 
       // The name is just under its plate, and isn't as close under any other.
       center = screen.at(parts.face, frame)

@@ -18,9 +18,9 @@ pub const glow_radius = 58.0
 const spacing = glow_radius + plate_radius
 
 // The names in a fan hang under their plates, above her and her cheer. Each has a line of its own.
-const lowest_in_fan = 182.0
-const line_height = 15.0
-const tag_drop = 35.0
+const lowest_in_fan = 183.0
+const line_height = 14.0
+const tag_drop = 36.0
 
 // The viewer chooses the font, so this is a generous guess.
 fn half_width(name: Str) -> F64 { F64(unicode.display_width(name)) * 3.7 }
