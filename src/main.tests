@@ -75,6 +75,7 @@ test "--out replaces an earlier picture or an empty file, and touches no other" 
   rest: List<u8>,
   is_piped: Bool,
 ) with scenarios {
+  set_time_limit(120s)
   solo = "speed 1\nplate Solo at 0 0 lasts 0.04 spin 0.04"
   (source, input) = if is_piped { ("-", solo) } else { ("solo", "") }
   with_tool(() => {

@@ -137,7 +137,11 @@ pub fn following(show: Show, from: Size) -> Opening {
   judge(show, route, next)
 }
 
-pub fn plain_attempt(show: Show) -> Opening { following(show, 0) }
+pub fn plain_attempt(show: Show) -> Opening {
+  claim identical(result.show, show)
+
+  following(show, 0)
+}
 
 // Whether the stop of the path with this index is her first at its plate.
 pub fn Opening.is_launch(self, index: Size) -> Bool {
