@@ -121,8 +121,8 @@ If the check disagreed with the search, the program would panic before it wrote 
 - The search uses the stage that was read, `--seed` and `--effort`, and what it finds is what's sent
   to be written (src/main.stet). That includes an opening just if `--opening` was given and there's a
   round, and the opening leads into that same round.
-- The picture is saved only after `--out`'s file has passed a check, which follows the search and
-  the drawing. What that check lets through is only tested.
+- The picture is saved only after `--out`'s file has passed a check that follows the search. Which
+  files that check lets through is only tested.
 - Exit codes 0 and 1 are chosen only after both outputs were written with no error. It's 1 if the
   round or the opening drops a plate, and 0 if neither does.
 
