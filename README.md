@@ -137,7 +137,8 @@ If the check disagreed with the search, the program would panic before it wrote 
   they play the opening and three laps, and check when each plate appears, its wobble and glow, where
   she is, the heading and the playhead, and that nothing jumps.
 - That the plates and names at a shared spot are clear of each other and of her, and that each glow
-  is round its own plate. That's played on stages of up to ten plates, with the same guess at the font.
+  is round its own plate. That's played on stages of up to ten plates, with the same guess at the
+  font's width.
 - That the search finds a route. On stages of up to four plates, which last up to 40 frames, it's
   compared with a complete search, as is its answer that every order drops a plate. It needn't find
   the shortest route, or the longest bow that any route allows. That the best attempt is the least

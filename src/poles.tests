@@ -121,9 +121,17 @@ test "the plate that's named leaves its pole at that frame and breaks, and no ot
     for plate in 0..act.show.stage.plates.size {
       face = screen.one("r", "34", inside: screen.pole(plate))
       pole = screen.one("stroke", "#f1d9a7", inside: screen.pole(plate))
-      height = screen.at(pole, 0).distance(screen.at(face, 0))
+
+      // A plate that leaves a leaning pole may stay as far from its foot, so this goes by two
+      // marks.
+      marks = [0.0, 100.0]
+      distances = marks.map(x => screen.at(pole, 0, x: x).distance(screen.at(face, 0)))
       for frame in 0..screen.frames {
-        has_left = (screen.at(pole, frame).distance(screen.at(face, frame)) - height).abs() > 0.01
+        has_left = any i in 0..marks.size {
+          distance = screen.at(pole, frame, x: marks[i]).distance(screen.at(face, frame))
+          (distance - distances[i]).abs() > 0.01
+        }
+
         expect has_left == (plate == fall.plate and frame > fall.frame)
         expect screen.is_shown(face, frame) == (plate != fall.plate or frame < fall.frame + 14)
       }
