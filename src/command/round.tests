@@ -1,0 +1,127 @@
+// Finding the round, bowing in it, and saying so if there's none.
+import server/scenarios { CommandResult, read_file, run_command }
+import ../viewer { Screen }
+import ./tool { duo, saucer_and_dish, with_tool }
+
+const duo_sheet = """
+  Found an endless round of 2 stops.
+  The longest gap for a bow is 1.00 s, at 0.40 s, after Saucer.
+  One lap: 50 running + 35 spinning + 25 bowing = 110 frames (4.40 s)
+
+  seconds  frame  plate    spin  bow  run
+     0.00      0  Saucer     10   25   25
+     2.40     60  Platter    25        25
+
+  plate    visits    lasts  longest wait  margin
+  Saucer        1   4.00 s        4.00 s  0.00 s
+  Platter       1  10.00 s        3.40 s  6.60 s
+
+  """
+
+test "saves the picture and prints the cue sheet" with scenarios {
+  with_tool(() => {
+    expect run_command("duo -o duo.svg") == CommandResult { stdout: duo_sheet }
+    svg = read_file("duo.svg") else panic("no picture")
+    expect svg.starts_with("<svg ") and svg.ends_with("</svg>\n")
+    expect svg.contains(`dur="4.40s"`)
+
+    // With no file to save, the same picture is printed.
+    expect run_command("-", input: duo) == CommandResult { stdout: svg, stderr: duo_sheet }
+  })
+}
+
+const square = """
+  speed 2
+  plate A at 0 0 lasts 20 spin 1
+  plate B at 2 0 lasts 20 spin 1
+  plate C at 0 2 lasts 9 spin 1
+  plate D at 2 2 lasts 20 spin 1
+  """
+
+test "the same seed gives the same output, and another may find another route" with scenarios {
+  set_time_limit(120s)
+  with_tool(() => {
+    first = run_command("-", input: square)
+    expect first.exit_code == 0 and run_command("- --seed 1", input: square) == first
+
+    second = run_command("- --seed 2", input: square)
+    expect second.exit_code == 0 and second.stderr != first.stderr
+  })
+}
+
+test "a shorter bow leaves the gap as it was, and shortens the loop" with scenarios {
+  with_tool(() => {
+    expect run_command("duo -o duo.svg --bow 0.5s").stdout.lines()[1..3] == [
+      "The longest gap for a bow is 1.00 s, at 0.40 s, after Saucer.",
+      "One lap: 50 running + 35 spinning + 12 bowing = 97 frames (3.88 s)",
+    ]
+    expect run_command("duo -o duo.svg --bow 1h") == CommandResult { stdout: duo_sheet }
+    expect run_command("duo -o duo.svg --bow 0s").stdout.contains("+ 0 bowing = 85 frames")
+    expect run_command("duo --bow=-1s").exit_code == 2
+  })
+}
+
+test "the star gives the bow that she takes, and the chart the whole gap" with scenarios {
+  (options, words) =
+    each(("--tempo 120", "2.60 s to bow"), ("--bow 1s", "1.00 s to bow"), ("--bow 0s", "no bow"))
+  with_tool(() => {
+    svg = run_command("- {options}", input: saucer_and_dish).stdout
+    expect (svg.count(">{words}<"), svg.count(">longest gap: 3.00 s<")) == (1, 1)
+  })
+}
+
+test "says when there's no time to bow" with scenarios {
+  with_tool(() => {
+    result = run_command("- -o duo.svg", input: duo.replace("lasts 4", "lasts 3"))
+    expect result.exit_code == 0 and result.stdout.lines()[1] == "There's no gap for a bow."
+  })
+}
+
+test "with no route, says so and names the plate that falls" with scenarios {
+  with_tool(() => {
+    result = run_command("- -o duo.svg", input: duo.replace("lasts 4", "lasts 2.999"))
+    expect result.exit_code == 1
+    expect result.stdout.lines()[..2] == [
+      "No route found: every order of visits drops a plate.",
+      "In the best attempt, Saucer falls at 3.36 s, 0.04 s before she gets to it.",
+    ]
+    expect result.stdout.contains("3.00 s  0.04 s late")
+  })
+}
+
+test "a steady plate doesn't hide the one that falls at the same spot" with scenarios {
+  stage = """
+    speed 2
+    plate Saucer at 0 0 lasts 3 spin 0.4
+    plate Dish at 2 0 lasts 9 spin 0.4
+    plate Bowl at 4 1 lasts 9 spin 0.6
+    plate Platter at 0 0 lasts 14 spin 0.6
+    """
+  sheet = """
+    No route found: every order of visits drops a plate.
+    In the best attempt, Saucer falls at 3.40 s, 1.76 s before she gets to it.
+    One lap: 154 running + 60 spinning + 0 bowing = 214 frames (8.56 s)
+
+    seconds  frame  plate    spin  bow  run
+       0.00      0  Saucer     10        52
+       2.48     62  Bowl       15        52
+       5.16    129  Saucer     10         0
+       5.56    139  Platter    15        25
+       7.16    179  Dish       10        25
+
+    plate    visits    lasts  longest wait  margin
+    Saucer        2   3.00 s        4.76 s  1.76 s late
+    Dish          1   9.00 s        8.16 s  0.84 s
+    Bowl          1   9.00 s        7.96 s  1.04 s
+    Platter       1  14.00 s        7.96 s  6.04 s
+
+    """
+  with_tool(() => {
+    expect run_command("- -o a.svg", input: stage) == CommandResult { exit_code: 1, stdout: sheet }
+    screen = Screen(read_file("a.svg") else panic("no picture"))
+    names = ["Saucer", "Platter"].map(name => screen.saying(name)[0])
+    plates = names.map(name => screen.one("r", "34", inside: screen.parent(name)))
+    expect not screen.circle_area(plates[0], 82).overlaps(screen.circle_area(plates[1], 82))
+    expect not screen.words_area(names[0], 82).overlaps(screen.words_area(names[1], 82))
+  })
+}
