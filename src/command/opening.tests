@@ -211,33 +211,6 @@ test "with no opening, says so and gives the plain attempt" with scenarios {
   expect_opening(stage, "", round_sheet, opening_sheet, exit_code: 1)
 }
 
-test "with no round, --opening changes nothing" with scenarios {
-  stage = """
-    speed 1
-    plate Saucer at 0 0 lasts 4 spin 0.4 launch 2
-    plate Dish at 2 0 lasts 10 spin 1 launch 3
-    """
-  sheet = """
-    No route found: every order of visits drops a plate.
-    In the best attempt, Saucer falls at 4.40 s, 1.00 s before she gets to it.
-    One lap: 100 running + 35 spinning + 0 bowing = 135 frames (5.40 s)
-
-    seconds  frame  plate   spin  bow  run
-       0.00      0  Saucer    10        50
-       2.40     60  Dish      25        50
-
-    plate   visits    lasts  longest wait  margin
-    Saucer       1   4.00 s        5.00 s  1.00 s late
-    Dish         1  10.00 s        4.40 s  5.60 s
-
-    """
-  with_tool(() => {
-    result = run_command("- --opening", input: stage)
-    expect result.exit_code == 1 and result.stderr == sheet
-    expect result == run_command("-", input: stage)
-  })
-}
-
 test "launches change nothing unless an opening is asked for" with scenarios {
   with_tool(() => {
     expect run_command("-", input: duo.replace("spin 1", "spin 1 launch 9")) == run_command("duo")

@@ -1,6 +1,6 @@
 // Which files --out replaces, and which it spares.
 import server/scenarios { CommandResult, read_file, read_file_bytes, run_command, write_file }
-import ./tool { duo, refusal, saucer_and_dish, with_tool }
+import ./tool { duo, refusal, with_tool }
 
 fn would_overwrite(name: Str) -> CommandResult {
   refusal("--out would overwrite {name}, which isn't a picture")
@@ -54,12 +54,12 @@ test "--out replaces an earlier picture or an empty file, and touches no other" 
 
 test "--out spares a stage that has a mistake, and notes that mention a picture" with scenarios {
   (name, before) = each(
-    ("b.stage", saucer_and_dish.replace("lasts 6 spin 0.4", "lasts 6s spin 0.4")),
+    ("b.stage", duo.replace("lasts 6 spin 0.4", "lasts 6s spin 0.4")),
     ("notes.svg", "Ask the band for 120.\n<svg/>\n"),
   )
   with_tool(() => {
     write_file(name, before)
-    expect run_command("- -o {name}", input: saucer_and_dish) == would_overwrite(name)
+    expect run_command("- -o {name}", input: duo) == would_overwrite(name)
     expect read_file(name) == before
   })
 }
@@ -67,7 +67,7 @@ test "--out spares a stage that has a mistake, and notes that mention a picture"
 test "--out replaces an earlier picture with the fitted lap's" with scenarios {
   with_tool(() => {
     write_file("a.svg", "<svg xmlns=\"http://www.w3.org/2000/svg\"></svg>\n")
-    expect run_command("- -o a.svg --tempo 120", input: saucer_and_dish).exit_code == 0
-    expect read_file("a.svg") == run_command("- --tempo 120", input: saucer_and_dish).stdout
+    expect run_command("- -o a.svg --tempo 120", input: duo).exit_code == 0
+    expect read_file("a.svg") == run_command("- --tempo 120", input: duo).stdout
   })
 }

@@ -1,20 +1,20 @@
 // Finding the round, bowing in it, and saying so if there's none.
 import server/scenarios { CommandResult, read_file, run_command }
 import ../viewer { Screen }
-import ./tool { duo, saucer_and_dish, with_tool }
+import ./tool { duo, with_tool }
 
 const duo_sheet = """
   Found an endless round of 2 stops.
-  The longest gap for a bow is 1.00 s, at 0.40 s, after Saucer.
-  One lap: 50 running + 35 spinning + 25 bowing = 110 frames (4.40 s)
+  The longest gap for a bow is 3.00 s, at 0.40 s, after Saucer.
+  One lap: 50 running + 35 spinning + 75 bowing = 160 frames (6.40 s)
 
-  seconds  frame  plate    spin  bow  run
-     0.00      0  Saucer     10   25   25
-     2.40     60  Platter    25        25
+  seconds  frame  plate   spin  bow  run
+     0.00      0  Saucer    10   75   25
+     4.40    110  Dish      25        25
 
-  plate    visits    lasts  longest wait  margin
-  Saucer        1   4.00 s        4.00 s  0.00 s
-  Platter       1  10.00 s        3.40 s  6.60 s
+  plate   visits   lasts  longest wait  margin
+  Saucer       1  6.00 s        6.00 s  0.00 s
+  Dish         1  6.00 s        5.40 s  0.60 s
 
   """
 
@@ -23,7 +23,7 @@ test "saves the picture and prints the cue sheet" with scenarios {
     expect run_command("duo -o duo.svg") == CommandResult { stdout: duo_sheet }
     svg = read_file("duo.svg") else panic("no picture")
     expect svg.starts_with("<svg ") and svg.ends_with("</svg>\n")
-    expect svg.contains(`dur="4.40s"`)
+    expect svg.contains(`dur="6.40s"`)
 
     // With no file to save, the same picture is printed.
     expect run_command("-", input: duo) == CommandResult { stdout: svg, stderr: duo_sheet }
@@ -52,7 +52,7 @@ test "the same seed gives the same output, and another may find another route" w
 test "a shorter bow leaves the gap as it was, and shortens the loop" with scenarios {
   with_tool(() => {
     expect run_command("duo -o duo.svg --bow 0.5s").stdout.lines()[1..3] == [
-      "The longest gap for a bow is 1.00 s, at 0.40 s, after Saucer.",
+      "The longest gap for a bow is 3.00 s, at 0.40 s, after Saucer.",
       "One lap: 50 running + 35 spinning + 12 bowing = 97 frames (3.88 s)",
     ]
     expect run_command("duo -o duo.svg --bow 1h") == CommandResult { stdout: duo_sheet }
@@ -65,27 +65,57 @@ test "the star gives the bow that she takes, and the chart the whole gap" with s
   (options, words) =
     each(("--tempo 120", "2.60 s to bow"), ("--bow 1s", "1.00 s to bow"), ("--bow 0s", "no bow"))
   with_tool(() => {
-    svg = run_command("- {options}", input: saucer_and_dish).stdout
+    svg = run_command("- {options}", input: duo).stdout
     expect (svg.count(">{words}<"), svg.count(">longest gap: 3.00 s<")) == (1, 1)
   })
 }
 
 test "says when there's no time to bow" with scenarios {
   with_tool(() => {
-    result = run_command("- -o duo.svg", input: duo.replace("lasts 4", "lasts 3"))
+    result = run_command("- -o duo.svg", input: duo.replace("lasts 6 spin 0.4", "lasts 3 spin 0.4"))
     expect result.exit_code == 0 and result.stdout.lines()[1] == "There's no gap for a bow."
   })
 }
 
 test "with no route, says so and names the plate that falls" with scenarios {
   with_tool(() => {
-    result = run_command("- -o duo.svg", input: duo.replace("lasts 4", "lasts 2.999"))
+    result =
+      run_command("- -o duo.svg", input: duo.replace("lasts 6 spin 0.4", "lasts 2.999 spin 0.4"))
     expect result.exit_code == 1
     expect result.stdout.lines()[..2] == [
       "No route found: every order of visits drops a plate.",
       "In the best attempt, Saucer falls at 3.36 s, 0.04 s before she gets to it.",
     ]
     expect result.stdout.contains("3.00 s  0.04 s late")
+  })
+}
+
+test "with no route, neither --opening nor --tempo changes anything" with scenarios {
+  option = each("--opening", "--tempo 120")
+  launches = each(["", ""], [" launch 2", " launch 3"])
+  stage = """
+    speed 1
+    plate Saucer at 0 0 lasts 4 spin 0.4{launches[0]}
+    plate Dish at 2 0 lasts 10 spin 1{launches[1]}
+    """
+  sheet = """
+    No route found: every order of visits drops a plate.
+    In the best attempt, Saucer falls at 4.40 s, 1.00 s before she gets to it.
+    One lap: 100 running + 35 spinning + 0 bowing = 135 frames (5.40 s)
+
+    seconds  frame  plate   spin  bow  run
+       0.00      0  Saucer    10        50
+       2.40     60  Dish      25        50
+
+    plate   visits    lasts  longest wait  margin
+    Saucer       1   4.00 s        5.00 s  1.00 s late
+    Dish         1  10.00 s        4.40 s  5.60 s
+
+    """
+  with_tool(() => {
+    result = run_command("- {option}", input: stage)
+    expect result.exit_code == 1 and result.stderr == sheet
+    expect result == run_command("-", input: stage)
   })
 }
 

@@ -1,6 +1,6 @@
 // Stage files: what's read, and what's refused.
 import server/scenarios { CommandResult, read_file, run_command, write_file }
-import ./tool { duo, refusal, saucer_and_dish, with_tool }
+import ./tool { duo, refusal, with_tool }
 
 test "says what's wrong with a stage, and where" with scenarios {
   with_tool(() => {
@@ -27,7 +27,7 @@ test "words in the wrong place don't become a name" with scenarios {
     ("Dish spin .5s at 2 0", ""),
   )
   with_tool(() => {
-    stage = saucer_and_dish.replace("Dish at 2 0", words)
+    stage = duo.replace("Dish at 2 0", words)
     expect run_command("- -o a.svg{options}", input: stage) == refusal(
       "-: line 3: a name can't hold `at`, `lasts`, `spin`, `launch` or `speed` followed by a word that begins with a digit, a sign or a point"
     )

@@ -1,6 +1,6 @@
 // Fitting the lap to the band, with --tempo.
 import server/scenarios { CommandResult, read_file, run_command }
-import ./tool { saucer_and_dish, with_tool }
+import ./tool { duo, with_tool }
 
 // Checks the whole cue sheet, and that the picture has the same sum for its lap.
 fn expect_fitted(stage: Str, options: Str, sheet: Str) {
@@ -26,10 +26,10 @@ test "a tempo shortens the bow until the lap is whole beats" with scenarios {
     Dish         1  6.00 s        5.00 s  1.00 s
 
     """
-  expect_fitted(saucer_and_dish, "--tempo 120", sheet)
+  expect_fitted(duo, "--tempo 120", sheet)
 }
 
-test "of two bows that are as near, the shorter is taken" with scenarios {
+test "a tempo shortens a bow that --bow has already limited" with scenarios {
   sheet = """
     Found an endless round of 2 stops.
     The longest gap for a bow is 3.00 s, at 0.40 s, after Saucer.
@@ -45,7 +45,7 @@ test "of two bows that are as near, the shorter is taken" with scenarios {
     Dish         1  6.00 s        3.40 s  2.60 s
 
     """
-  expect_fitted(saucer_and_dish, "--tempo 150 --bow 1.2s", sheet)
+  expect_fitted(duo, "--tempo 150 --bow 1.2s", sheet)
 }
 
 test "a lap that fits already is kept, and may be one beat" with scenarios {
@@ -85,13 +85,12 @@ test "the bow may shrink to nothing" with scenarios {
     Dish         1  6.00 s        2.40 s  3.60 s
 
     """
-  expect_fitted(saucer_and_dish, "--tempo 300 --bow 0.08s", sheet)
+  expect_fitted(duo, "--tempo 300 --bow 0.08s", sheet)
 }
 
 test "a tempo never takes the bow past --bow or the gap, though a frame more would fit"
     with scenarios {
-  (stage, options) =
-    each((saucer_and_dish, " --bow 2.599s"), (saucer_and_dish.replace("lasts 6", "lasts 5.56"), ""))
+  (stage, options) = each((duo, " --bow 2.599s"), (duo.replace("lasts 6", "lasts 5.56"), ""))
   with_tool(() => {
     expect run_command("- -o a.svg --tempo 120{options}", input: stage).stdout.lines()[2..4] == [
       "One lap: 50 running + 35 spinning + 40 bowing = 125 frames (5.00 s)",
@@ -143,37 +142,10 @@ test "an opening leads into the fitted lap" with scenarios {
   expect_fitted(stage, "--tempo 90 --opening", sheet)
 }
 
-test "with no route, --tempo changes nothing" with scenarios {
-  stage = """
-    speed 1
-    plate Saucer at 0 0 lasts 4 spin 0.4
-    plate Dish at 2 0 lasts 10 spin 1
-    """
-  sheet = """
-    No route found: every order of visits drops a plate.
-    In the best attempt, Saucer falls at 4.40 s, 1.00 s before she gets to it.
-    One lap: 100 running + 35 spinning + 0 bowing = 135 frames (5.40 s)
-
-    seconds  frame  plate   spin  bow  run
-       0.00      0  Saucer    10        50
-       2.40     60  Dish      25        50
-
-    plate   visits    lasts  longest wait  margin
-    Saucer       1   4.00 s        5.00 s  1.00 s late
-    Dish         1  10.00 s        4.40 s  5.60 s
-
-    """
-  with_tool(() => {
-    result = run_command("- --tempo 120", input: stage)
-    expect result.exit_code == 1 and result.stderr == sheet
-    expect result == run_command("-", input: stage)
-  })
-}
-
 test "a tempo that isn't a whole number from 30 to 300 is bad input" with scenarios {
   tempo = each("301", "92.5", "29", "0", "-120", "120.0", "fast", "", "99999999999999999999")
   with_tool(() => {
-    result = run_command("- -o a.svg --tempo={tempo}", input: saucer_and_dish)
+    result = run_command("- -o a.svg --tempo={tempo}", input: duo)
     expect result.exit_code == 2 and result.stdout == "" and result.stderr.contains("--tempo")
     expect read_file("a.svg") is none
   })

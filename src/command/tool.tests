@@ -3,18 +3,14 @@
 import server/scenarios { CommandResult }
 import ../main
 
+// A test that needs another pair of plates changes a few words of this one.
 pub const duo = """
-  speed 2
-  plate Saucer at 0 0 lasts 4 spin 0.4
-  plate Platter at 2 0 lasts 10 spin 1
-  """
-
-pub const saucer_and_dish = """
   speed 2
   plate Saucer at 0 0 lasts 6 spin 0.4
   plate Dish at 2 0 lasts 6 spin 1
   """
 
+// The machine starts with one file, `duo`.
 pub fn with_tool(scene: fn()) {
   scenarios.run(main.main, autostart: false, files: [("duo", duo)], scene)
 }
