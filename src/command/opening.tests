@@ -169,6 +169,52 @@ test "an opening may take the plates in another order than the round" with scena
   expect_opening(stage, " --bow 0s", round_sheet, opening_sheet)
 }
 
+test "five plates get an opening from the search that may be cut short" with scenarios {
+  set_time_limit(120s)
+  stage = """
+    speed 3
+    plate Saucer at 2 0 lasts 6 spin 0.4 launch 2
+    plate Dish at 0 0 lasts 14 spin 0.6 launch 3
+    plate Bowl at 4 0 lasts 12 spin 0.6 launch 3
+    plate Tray at 1 2 lasts 16 spin 0.8 launch 2
+    plate Platter at 3 2 lasts 18 spin 1 launch 4
+    """
+  round_sheet = """
+    Found an endless round of 6 stops.
+    The longest gap for a bow is 4.04 s, at 4.92 s, after Saucer.
+    One lap: 106 running + 95 spinning + 101 bowing = 302 frames (12.08 s)
+
+    seconds  frame  plate    spin  bow  run
+       0.00      0  Platter    25        17
+       1.68     42  Tray       20        19
+       3.24     81  Dish       15        17
+       4.52    113  Saucer     10  101   17
+       9.64    241  Bowl       15        17
+      10.92    273  Saucer     10        19
+
+    plate    visits    lasts  longest wait  margin
+    Saucer        2   6.00 s        6.00 s  0.00 s
+    Dish          1  14.00 s       11.48 s  2.52 s
+    Bowl          1  12.00 s       11.48 s  0.52 s
+    Tray          1  16.00 s       11.28 s  4.72 s
+    Platter       1  18.00 s       11.08 s  6.92 s
+
+    """
+  opening_sheet = """
+    The opening joins the round at its frame 273, at Saucer.
+    Opening: 87 running + 350 launching + 0 spinning = 437 frames (17.48 s)
+
+    seconds  frame  plate    launch  spin  run
+       0.00      0  Platter     100         17
+       4.68    117  Tray         50         19
+       7.44    186  Dish         75         17
+      11.12    278  Saucer       50         17
+      13.80    345  Bowl         75         17
+
+    """
+  expect_opening(stage, " --seed 2", round_sheet, opening_sheet)
+}
+
 test "with no opening, says so and gives the plain attempt" with scenarios {
   set_time_limit(120s)
   stage = """

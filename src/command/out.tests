@@ -10,7 +10,9 @@ test "never overwrites the stage, and says when the picture can't be saved" with
   with_tool(() => {
     expect run_command("duo --out ./duo") == would_overwrite("./duo")
     expect read_file("duo") == duo
-    expect run_command("duo -o nowhere/duo.svg").exit_code == 3
+
+    lost = run_command("duo -o nowhere/duo.svg")
+    expect lost.exit_code == 3 and lost.stdout == ""
   })
 }
 

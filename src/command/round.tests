@@ -71,9 +71,23 @@ test "the star gives the bow that she takes, and the chart the whole gap" with s
 }
 
 test "says when there's no time to bow" with scenarios {
+  stage = duo.replace("lasts 6 spin 0.4", "lasts 3 spin 0.4")
+  sheet = """
+    Found an endless round of 2 stops.
+    There's no gap for a bow.
+    One lap: 50 running + 35 spinning + 0 bowing = 85 frames (3.40 s)
+
+    seconds  frame  plate   spin  bow  run
+       0.00      0  Saucer    10        25
+       1.40     35  Dish      25        25
+
+    plate   visits   lasts  longest wait  margin
+    Saucer       1  3.00 s        3.00 s  0.00 s
+    Dish         1  6.00 s        2.40 s  3.60 s
+
+    """
   with_tool(() => {
-    result = run_command("- -o duo.svg", input: duo.replace("lasts 6 spin 0.4", "lasts 3 spin 0.4"))
-    expect result.exit_code == 0 and result.stdout.lines()[1] == "There's no gap for a bow."
+    expect run_command("- -o a.svg", input: stage) == CommandResult { stdout: sheet }
   })
 }
 
@@ -87,6 +101,31 @@ test "with no route, says so and names the plate that falls" with scenarios {
       "In the best attempt, Saucer falls at 3.36 s, 0.04 s before she gets to it.",
     ]
     expect result.stdout.contains("3.00 s  0.04 s late")
+  })
+}
+
+test "a stage that only just works by the clock has no route in frames" with scenarios {
+  stage = """
+    speed 2
+    plate Saucer at 0 0 lasts 2.5 spin 0.5
+    plate Dish at 2 0 lasts 2.5 spin 0.5
+    """
+  sheet = """
+    No route found: every order of visits drops a plate.
+    In the best attempt, Saucer falls at 3.00 s, 0.04 s before she gets to it.
+    One lap: 50 running + 26 spinning + 0 bowing = 76 frames (3.04 s)
+
+    seconds  frame  plate   spin  bow  run
+       0.00      0  Saucer    13        25
+       1.52     38  Dish      13        25
+
+    plate   visits   lasts  longest wait  margin
+    Saucer       1  2.48 s        2.52 s  0.04 s late
+    Dish         1  2.48 s        2.52 s  0.04 s late
+
+    """
+  with_tool(() => {
+    expect run_command("- -o a.svg", input: stage) == CommandResult { exit_code: 1, stdout: sheet }
   })
 }
 

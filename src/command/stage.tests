@@ -2,6 +2,33 @@
 import server/scenarios { CommandResult, read_file, run_command, write_file }
 import ./tool { duo, refusal, with_tool }
 
+test "reads comments, blank lines and CR LF, and rounds each time against her" with scenarios {
+  lines = [
+    "# Tonight",
+    "plate Old  Blue at -1 0 lasts 6.039 spin 0.401 # chipped",
+    "",
+    "plate Dish at 1.001 0 lasts 6 spin 1",
+    "speed 2",
+  ]
+  sheet = """
+    Found an endless round of 2 stops.
+    The longest gap for a bow is 2.92 s, at 0.44 s, after Old Blue.
+    One lap: 52 running + 36 spinning + 73 bowing = 161 frames (6.44 s)
+
+    seconds  frame  plate     spin  bow  run
+       0.00      0  Old Blue    11   73   26
+       4.40    110  Dish        25        26
+
+    plate     visits   lasts  longest wait  margin
+    Old Blue       1  6.00 s        6.00 s  0.00 s
+    Dish           1  6.00 s        5.44 s  0.56 s
+
+    """
+  with_tool(() => {
+    expect run_command("- -o a.svg", input: lines.join("\r\n")) == CommandResult { stdout: sheet }
+  })
+}
+
 test "says what's wrong with a stage, and where" with scenarios {
   with_tool(() => {
     write_file("twice", "speed 1\nspeed 2\n")
@@ -17,6 +44,13 @@ test "a launch that's less than the spin is bad input" with scenarios {
   with_tool(() => {
     expect run_command("- -o a.svg", input: duo.replace("spin 0.4", "spin 0.4 launch 0.39"))
       == refusal("-: line 2: a launch can't take less time than the spin")
+  })
+}
+
+test "names have to differ by more than their case" with scenarios {
+  with_tool(() => {
+    expect run_command("- -o a.svg", input: duo + "\nplate SAUCER at 1 1 lasts 6 spin 1\n")
+      == refusal("-: line 4: another plate already has this name")
   })
 }
 

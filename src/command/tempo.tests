@@ -69,6 +69,27 @@ test "a lap that fits already is kept, and may be one beat" with scenarios {
   expect_fitted(stage, "--tempo 30", sheet)
 }
 
+test "a lap of a whole minute fits even an awkward tempo" with scenarios {
+  stage = """
+    speed 2
+    plate Charger at 0 0 lasts 60 spin 1
+    """
+  sheet = """
+    Found an endless round of 1 stop.
+    The longest gap for a bow is 60.00 s, at 1.00 s, after Charger.
+    One lap: 0 running + 25 spinning + 1475 bowing = 1,500 frames (60.00 s)
+    At 121 beats a minute, one lap is 121 beats.
+
+    seconds  frame  plate    spin   bow  run
+       0.00      0  Charger    25  1475    0
+
+    plate    visits    lasts  longest wait  margin
+    Charger       1  60.00 s       59.00 s  1.00 s
+
+    """
+  expect_fitted(stage, "--tempo 121", sheet)
+}
+
 test "the bow may shrink to nothing" with scenarios {
   sheet = """
     Found an endless round of 2 stops.
@@ -97,6 +118,25 @@ test "a tempo never takes the bow past --bow or the gap, though a frame more wou
       "At 120 beats a minute, one lap is 10 beats.",
     ]
   })
+}
+
+test "a lap that no bow fits is printed as it was" with scenarios {
+  sheet = """
+    Found an endless round of 2 stops.
+    The longest gap for a bow is 3.00 s, at 0.40 s, after Saucer.
+    One lap: 50 running + 35 spinning + 14 bowing = 99 frames (3.96 s)
+    At 120 beats a minute, no bow makes the lap fit.
+
+    seconds  frame  plate   spin  bow  run
+       0.00      0  Saucer    10   14   25
+       1.96     49  Dish      25        25
+
+    plate   visits   lasts  longest wait  margin
+    Saucer       1  6.00 s        3.56 s  2.44 s
+    Dish         1  6.00 s        2.96 s  3.04 s
+
+    """
+  expect_fitted(duo, "--tempo 120 --bow 0.56s", sheet)
 }
 
 // At 120, only a bow that's a frame over --bow would fit. At 121, a lap would have to be a minute.
