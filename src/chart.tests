@@ -1,4 +1,4 @@
-import ./model
+import ./model { in_seconds }
 import ./picture
 import ./round { schedule }
 import ./samples { Life, Sample, trio }
@@ -36,7 +36,7 @@ test "the playhead enters the band as the gap begins, and leaves it as her bow e
   limit: Life?,
 ) {
   for act in [trio(limit), sample.endless(limit)] {
-    (stage, route) = (act.show.stage, act.show.round.stops.map(stop => stop.plate))
+    (stage, route) = (act.show.stage, act.show.round.route())
     (after, gap) = model.longest_gap(stage, route)
     start = model.lets_go(stage, route, after)
     screen = Screen(picture.draw(act))
@@ -46,11 +46,7 @@ test "the playhead enters the band as the gap begins, and leaves it as her bow e
     expect (width > 0.0) == (gap > 0)
     expect (from + width - playhead_at(screen, start + min(gap, limit else gap))).abs() < 0.21
 
-    words = if gap == 0 {
-      "no gap for a bow"
-    } else {
-      "longest gap: {(F64(gap) / 25.0).to_fixed(2)} s"
-    }
+    words = if gap == 0 { "no gap for a bow" } else { "longest gap: {in_seconds(gap)} s" }
 
     expect from <= screen.number(screen.saying(words)[0], "x") <= from + width
   }
@@ -70,7 +66,7 @@ test "each row has a dot at each near disaster, and gives its closest call" (
   limit: Life?,
 ) {
   for act in [trio(limit), sample.endless(limit)] {
-    (stage, route) = (act.show.stage, act.show.round.stops.map(stop => stop.plate))
+    (stage, route) = (act.show.stage, act.show.round.route())
     (after, gap) = model.longest_gap(stage, route)
     held = model.hands(stage, route, after, min(gap, limit else gap))
     screen = Screen(picture.draw(act))
@@ -88,11 +84,7 @@ test "each row has a dot at each near disaster, and gives its closest call" (
         == close_calls
 
       spare = plate.lasts - model.longest_wait(held, index)
-      note = if spare == 0 {
-        "on its last frame"
-      } else {
-        "{(F64(spare) / 25.0).to_fixed(2)} s to spare"
-      }
+      note = if spare == 0 { "on its last frame" } else { "{in_seconds(spare)} s to spare" }
 
       expect screen.saying(note).any(text => screen.parent(text) == its_row)
     }
@@ -124,7 +116,7 @@ test "a failed attempt's chart crosses out the plate that falls, as it falls" {
   screen = Screen(picture.draw(act))
   its_row = screen.parent(screen.saying("P1")[1])
   expect screen.parent(screen.one("d", "M{number(playhead_at(screen, fall.frame))} -9m")) == its_row
-  expect screen.saying("falls at {seconds(fall.frame)} s").map(text => screen.parent(text))
+  expect screen.saying("falls at {in_seconds(fall.frame)} s").map(text => screen.parent(text))
     == [its_row]
   expect screen.all("fill-opacity", "0.16").is_empty()
 }

@@ -1,4 +1,4 @@
-import ./model
+import ./model { in_seconds }
 import ./samples { Life, Sample, row, trio }
 
 const trio_sheet = """
@@ -22,8 +22,6 @@ const trio_sheet = """
 test "names the gap at its own stop, and gives each plate's longest wait" {
   expect sheet(trio(bow_limit: 10)) == trio_sheet
 }
-
-fn in_seconds(count: Int) -> Text { (F64(count) / 25.0).to_fixed(2) }
 
 fn rows_of(lines: Str) -> List<Text> {
   lines.lines()[1..].map(line => line.words().list().join(" "))
@@ -96,7 +94,7 @@ test "an opening's sheet agrees with the model, whether or not a plate falls" (
   act = sample.tidy(limit)
   (stage, lap) = (act.show.stage, act.show.round.stops)
   opened = sample.opening(act)
-  route = opened.path.stops.map(stop => stop.plate)
+  route = opened.path.route()
   joining = lap[opened.joins]
   [_, _, _, heading, stops] = sheet(act, opened).split_text("\n\n").list() else panic("five parts")
 

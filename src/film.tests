@@ -63,7 +63,7 @@ test "from bare poles, each frame has the model's plate in her hand, and the mod
   act = sample.tidy(limit)
   opened = sample.opening(act)
   (stage, film) = (act.show.stage, Film.from_bare_poles(opened))
-  route = opened.path.stops.map(stop => stop.plate)
+  route = opened.path.route()
   held = model.whole_act(stage, route, act.show.round.stops, opened.joins)
   for plate in 0..stage.plates.size {
     (fades, waited) = (film.fades(plate), model.waited_since_launch(held, plate))

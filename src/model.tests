@@ -2,6 +2,9 @@
 import ./round { Stop }
 import ./stage { Stage }
 
+// Writes a number of frames as seconds, at 25 a second.
+pub fn in_seconds(count: Int) -> Text { (F64(count) / 25.0).to_fixed(2) }
+
 pub fn frames_between(stage: Stage, from: Size, to: Size) -> Int {
   across = stage.plates[from].spot.x - stage.plates[to].spot.x
   back = stage.plates[from].spot.y - stage.plates[to].spot.y

@@ -2,8 +2,6 @@ import ./model
 import ./samples { Life, Sample, pair, trio }
 import ./search
 
-fn Opening.route(self) -> List<Size> { @path.stops.map(stop => stop.plate) }
-
 test "her first visit is the launch, and the frames end as she joins" {
   opened = judge(pair(9).show, [0, 1, 0], 1)
   expect opened.path.stops.map(stop => stop.spin) == [9, 5, 2] and opened.path.frames == 25
@@ -23,19 +21,21 @@ test "a plate can fall after the join" {
 }
 
 test "the plain attempt joins at the stop after the last launch, which may be the first" {
-  expect plain_attempt(trio().show).route() == [0, 1, 2] and plain_attempt(trio().show).joins == 3
-  expect plain_attempt(pair(9).show).route() == [0, 1] and plain_attempt(pair(9).show).joins == 0
+  expect plain_attempt(trio().show).path.route() == [0, 1, 2]
+    and plain_attempt(trio().show).joins == 3
+  expect plain_attempt(pair(9).show).path.route() == [0, 1]
+    and plain_attempt(pair(9).show).joins == 0
 }
 
 test "following the round from any stop keeps to its order, and joins after the last launch" (
   sample: Sample,
 ) {
   show = sample.tidy(none).show
-  lap = show.round.stops.map(stop => stop.plate)
+  lap = show.round.route()
   for from in 0..lap.size {
     followed = following(show, from)
-    count = followed.route().size
-    expect followed.route() == (lap + lap)[from..from + count]
+    count = followed.path.route().size
+    expect followed.path.route() == (lap + lap)[from..from + count]
     expect followed.is_launch(Size(count - 1)) and followed.joins == (from + count) % lap.size
   }
 }
@@ -47,7 +47,7 @@ test "agrees with playing the opening and three laps a frame at a time" (
   act = sample.tidy(limit)
   (stage, lap) = (act.show.stage, act.show.round.stops)
   for opened in [sample.opening(act), plain_attempt(act.show)] {
-    held = model.whole_act(stage, opened.route(), lap, opened.joins)
+    held = model.whole_act(stage, opened.path.route(), lap, opened.joins)
     expect opened.path.frames + 3 * act.show.round.frames == held.size
     expect opened.totals().launching == stage.plates.sum(plate => plate.launch)
     expect opened.fall.map(fall => (fall.plate, fall.frame))

@@ -221,7 +221,7 @@ fn searched(show: Show, settings: Settings) -> Opening {
   plain = opening.plain_attempt(show)
   var search = Search(show.stage), rng = random.new(settings.seed)
   if plain.fall is none {
-    route = plain.path.stops.map(stop => stop.plate) + [show.round.stops[plain.joins].plate]
+    route = plain.path.route() + [show.round.stops[plain.joins].plate]
     search.best = Ending { frames: plain.path.frames, route, joins: plain.joins }
   }
 

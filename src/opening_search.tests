@@ -2,16 +2,15 @@ import ./model
 import ./samples { Life, Sample, row }
 import ./stage_file
 
-fn Opening.route(self) -> List<Size> { @path.stops.map(stop => stop.plate) }
-
 fn expect_best(show: Show) {
   // So small a stage needs no budget.
   found = plan(show, Settings { opening_budget: 0 })
   if model.best_opening(show.stage, show.round.stops) is some(best) {
-    expect found.fall is none and (found.route(), found.joins) == best
+    expect found.fall is none and (found.path.route(), found.joins) == best
   } else {
     plain = opening.plain_attempt(show)
-    expect found.fall is not none and (found.route(), found.joins) == (plain.route(), plain.joins)
+    expect found.fall is not none
+      and (found.path.route(), found.joins) == (plain.path.route(), plain.joins)
   }
 }
 
@@ -38,7 +37,7 @@ test "so does a busy stage of four plates" (seed: u16) {
 test "a tie goes to the earlier plate, and then to the earlier stop of the round" {
   stage = row([(0, 90, 1), (0, 90, 1), (0, 90, 1)])
   found = plan(search.with_bow(stage, [2, 1, 2, 0, 1, 0], 0).show)
-  expect found.route() == [0, 1, 2] and found.joins == 3
+  expect found.path.route() == [0, 1, 2] and found.joins == 3
 }
 
 test "four plates are soon settled, though three last an hour and there's no opening" {
@@ -59,7 +58,7 @@ fn matinee() -> Show {
 test "the matinee has an opening, though its plain attempt drops a plate" {
   set_time_limit(120s)
   (show, found) = (matinee(), plan(matinee(), Settings { seed: each(1, 2) }))
-  held = model.whole_act(show.stage, found.route(), show.round.stops, found.joins)
+  held = model.whole_act(show.stage, found.path.route(), show.round.stops, found.joins)
   expect model.first_fall_after_launch(show.stage, held) is none
   expect opening.plain_attempt(show).fall is not none
 }
@@ -73,7 +72,7 @@ test "more effort takes the search further" {
 test "a search that's cut short still gives the plain attempt as an opening, if it works" {
   show = search.with_bow(row([(0, 90, 1); 5]), [4, 3, 2, 1, 0], none).show
   found = plan(show, Settings { opening_budget: 0 })
-  expect found.fall is none and found.route() == [4, 3, 2, 1, 0]
+  expect found.fall is none and found.path.route() == [4, 3, 2, 1, 0]
 }
 
 test "a larger stage's opening is no longer than following the round, however brief the search" (
@@ -96,7 +95,7 @@ test "a larger stage's opening is no longer than following the round, however br
     if quickest is some(frames) { expect found.fall is none and found.path.frames <= frames }
     if found.fall is not none {
       plain = opening.plain_attempt(show)
-      expect (found.route(), found.joins) == (plain.route(), plain.joins)
+      expect (found.path.route(), found.joins) == (plain.path.route(), plain.joins)
     }
   }
 }

@@ -1,5 +1,5 @@
 // These tests watch her in the finished picture, and compare what she does with the model.
-import ./model
+import ./model { in_seconds }
 import ./opening_search
 import ./picture
 import ./samples { Life, Sample, trio }
@@ -68,7 +68,7 @@ test "the star is at the longest gap, and she's cheered just while she bows" (
   limit: Life?,
 ) {
   for act in [trio(limit), sample.endless(limit)] {
-    (stage, route) = (act.show.stage, act.show.round.stops.map(stop => stop.plate))
+    (stage, route) = (act.show.stage, act.show.round.route())
     (after, gap) = model.longest_gap(stage, route)
     screen = Screen(picture.draw(act))
     stars = screen.all("d", "M0 -26L")
@@ -91,7 +91,7 @@ test "the time at the star is how long she's seen to bow in a lap, whatever shor
   given: Tempo,
 ) {
   for planned in [trio().show, sample.tidy(none).show] {
-    route = planned.round.stops.map(stop => stop.plate)
+    route = planned.round.route()
     tempos: List<Tempo?> = [none, given, 300, 120]
     for tempo in tempos {
       act = search.with_bow(planned.stage, route, limit, tempo)
@@ -106,7 +106,7 @@ test "the time at the star is how long she's seen to bow in a lap, whatever shor
           if cheers.any(cheer => screen.is_shown(cheer, frame)) { bowed += 1 }
         }
 
-        words = if bowed == 0 { "no bow" } else { "{(F64(bowed) / 25.0).to_fixed(2)} s to bow" }
+        words = if bowed == 0 { "no bow" } else { "{in_seconds(bowed)} s to bow" }
         expect screen.saying(words).map(text => screen.parent(text)) == [screen.parent(star)]
       }
     }

@@ -1,21 +1,16 @@
 import html
-import ./frames
-import ./model
+import ./model { in_seconds }
 import ./opening_search
-import ./samples { Life, Sample, pair, row, trio }
+import ./samples { Life, Sample, briefly_planned, pair, row, trio }
 import ./stage { Spot, Stage }
 import ./tempo { Tempo }
-import ./viewer { Screen }
-
-fn planned(stage: Stage) -> Act { search.plan(stage, search.Settings { changes: 10 }) }
+import ./viewer { Screen, attribute }
 
 fn animations(svg: Str) -> List<html.Tag> {
   html.tokens(svg).filter_map(token => {
     if token is :start(tag) and tag.name.starts_with("animate") { tag } else { none }
   })
 }
-
-fn attribute(tag: html.Tag, name: Str) -> Str { tag.get(name) else panic("no {name}") }
 
 fn is_same_pose(tag: html.Tag, first: Str, last: Str) -> Bool {
   if tag.get("type") != "rotate" { return first == last }
@@ -28,14 +23,14 @@ fn expect_length(svg: Str, length: Int) {
   expect not svg.contains("NaN") and not svg.contains("Infinity")
   expect animations(svg).size > 0
   for tag in animations(svg) {
-    expect attribute(tag, "dur") == "{(F64(length) / 25.0).to_fixed(2)}s"
+    expect attribute(tag, "dur") == "{in_seconds(length)}s"
     expect attribute(tag, "repeatcount") == "indefinite"
     if tag.get("keytimes") is none { expect attribute(tag, "values").count(";") == length }
   }
 }
 
 test "a loop runs for its exact frame count, and ends as it began" (sample: Sample) {
-  act = planned(sample.stage())
+  act = sample.planned()
   if act.show.fall is not none { return }
 
   svg = draw(act)
@@ -56,12 +51,12 @@ test "a loop's heading says how its frames add up" {
 test "a name is only ever text" {
   var stage = row([(0, 9, 1)])
   stage.plates[0].name = "<script>&"
-  svg = draw(planned(stage))
+  svg = draw(briefly_planned(stage))
   expect svg.contains(">&lt;script&gt;&amp;<") and not svg.contains("<script")
 }
 
 test "just one copy of the performer shows in each frame" (sample: Sample) {
-  act = planned(sample.stage())
+  act = sample.planned()
   length = Film(act.show).length()
   var copies = List.filled(length, 0)
   for layer in cast(Film(act.show), View(act.show.stage)) {
@@ -79,12 +74,12 @@ test "just one copy of the performer shows in each frame" (sample: Sample) {
 }
 
 test "the bow is marked, unless there's no gap" {
-  expect draw(planned(row([(0, 10, 1), (2, 30, 1)]))).contains(">0.20 s to bow<")
-  expect not draw(planned(row([(0, 5, 1), (2, 30, 1)]))).contains(" to bow<")
+  expect draw(briefly_planned(row([(0, 10, 1), (2, 30, 1)]))).contains(">0.20 s to bow<")
+  expect not draw(briefly_planned(row([(0, 5, 1), (2, 30, 1)]))).contains(" to bow<")
 }
 
 test "a failed attempt says so, and breaks one plate after it falls" (sample: Sample) {
-  act = planned(sample.stage())
+  act = sample.planned()
   svg = draw(act)
   expect svg.count("CRASH!") == if act.show.fall is none { 0 } else { 1 }
   fall = act.show.fall else return
@@ -129,7 +124,7 @@ test "no words run off the picture" (sample: Sample) {
 data Viewing { act: Act, opened: Opening, svg: Text, screen: Screen, held: List<Size?> }
 
 fn Viewing.new(act: Act, opened: Opening) -> Viewing {
-  route = opened.path.stops.map(stop => stop.plate)
+  route = opened.path.route()
   held = model.whole_act(act.show.stage, route, act.show.round.stops, opened.joins)
   svg = draw(act, opened)
   Viewing { act, opened, svg, screen: Screen(svg), held }
@@ -161,13 +156,13 @@ test "an opening and its first lap play once, and lead without a jump into a lap
     if seen.opened.fall is not none { continue }
 
     lap = seen.act.show.round.frames
-    lead_in = "{frames.seconds(seen.held.size - 2 * lap)}s"
+    lead_in = "{in_seconds(seen.held.size - 2 * lap)}s"
     expect not seen.svg.contains("NaN") and not seen.svg.contains("Infinity")
     for both in animations(seen.svg).chunks(2) {
       [once, repeated] = both else panic("they come in pairs")
       expect attribute(once, "dur") == lead_in and attribute(repeated, "begin") == lead_in
       expect once.get("begin") is none and once.get("repeatcount") is none
-      expect attribute(repeated, "dur") == "{frames.seconds(lap)}s"
+      expect attribute(repeated, "dur") == "{in_seconds(lap)}s"
       expect attribute(repeated, "repeatcount") == "indefinite"
     }
 
@@ -317,7 +312,7 @@ test "a lap that the sheet says is so many beats is just that long, with or with
 ) {
   planned = sample.tidy(limit).show
   for tempo in samples.tempos(given) {
-    act = search.with_bow(planned.stage, planned.round.stops.map(stop => stop.plate), limit, tempo)
+    act = search.with_bow(planned.stage, planned.round.route(), limit, tempo)
     lines = cues.sheet(act).lines().map(line => "{line}")
     said = lines[3].strip_prefix("At {tempo} beats a minute, one lap is ") else continue
     beats = said.cut(' ').0.to_int() else panic("a count")
@@ -329,6 +324,6 @@ test "a lap that the sheet says is so many beats is just that long, with or with
     if opened.fall is not none { continue }
     repeated = animations(draw(act, opened)).filter(tag => tag.get("repeatcount") is not none)
     expect repeated.size > 0
-    expect repeated.all(tag => attribute(tag, "dur") == "{(F64(length) / 25.0).to_fixed(2)}s")
+    expect repeated.all(tag => attribute(tag, "dur") == "{in_seconds(length)}s")
   }
 }

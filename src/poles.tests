@@ -284,7 +284,7 @@ test "a plate that falls from a fan crashes under its own pole's tip" {
   var stage = samples.row([(0, 30, 2); 4])
   weak: Size = each(0..4)
   stage.plates[weak].lasts = 1
-  act = search.plan(stage, search.Settings { changes: 10 })
+  act = samples.briefly_planned(stage)
   expect act.show.fall?.plate == weak
 
   screen = Screen(picture.draw(act))

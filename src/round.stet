@@ -26,6 +26,9 @@ pub type Round { pub readonly stops: List<Stop>, pub readonly frames: Int }
     every j in i..@stops.size { @stops[i].start <= @stops[j].start }
   }
 
+// Returns the plate at each stop.
+pub fn Round.route(self) -> List<Size> { @stops.map(stop => stop.plate) }
+
 // Returns the index that follows `index` in a loop of `count` stops.
 pub fn next_index(index: Size, count: Size) -> Size {
   require index < count

@@ -91,9 +91,9 @@ pub fn pair(launch: Frames) -> Act {
   search.with_bow(stage, [0, 1], none)
 }
 
-fn briefly_planned(stage: Stage) -> Act { search.plan(stage, search.Settings { changes: 10 }) }
-
 // Returns the act that a brief search finds, which may be a failed attempt.
+pub fn briefly_planned(stage: Stage) -> Act { search.plan(stage, search.Settings { changes: 10 }) }
+
 pub fn Sample.planned(self) -> Act { briefly_planned(@stage()) }
 
 // A failed attempt, in which P1 falls.

@@ -4,7 +4,7 @@ import ./stage_file
 
 const quick = Settings { changes: 300 }
 
-fn Act.route(self) -> List<Size> { @show.round.stops.map(stop => stop.plate) }
+fn Act.route(self) -> List<Size> { @show.round.route() }
 
 fn Act.visits(self, plate: Size) -> Int { @route().count(each_plate => each_plate == plate) }
 

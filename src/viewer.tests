@@ -30,7 +30,7 @@ pub type Screen { nodes: List<Node>, pub readonly frames: Size }
 
 fn numbers(text: Str) -> List<F64> { text.words().filter_map(word => word.to_float()) }
 
-fn attribute(tag: html.Tag, name: Str) -> Str { tag.get(name) else panic("no {name}") }
+pub fn attribute(tag: html.Tag, name: Str) -> Str { tag.get(name) else panic("no {name}") }
 
 fn frames_in(time: Str) -> Int {
   (numbers(time.trim_suffix("s"))[0] * 25.0).round().to_int() else panic("a time")
