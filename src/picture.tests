@@ -1,6 +1,7 @@
 import html
 import ./model { in_seconds }
 import ./opening_search
+import ./parts { Parts, swing_rounding }
 import ./samples { Life, Sample, briefly_planned, pair, row, trio }
 import ./stage { Spot, Stage }
 import ./tempo { Tempo }
@@ -194,31 +195,19 @@ test "each plate appears during its launch, and then wobbles and glows by its tr
   for seen in viewings(sample, limit) {
     screen = seen.screen
     for index, plate in seen.act.show.stage.plates {
-      pole = screen.pole(index)
-      face = screen.parent(screen.one("r", "34", inside: pole))
-      dish = screen.parent(face)
-      tilt = screen.parent(dish)
-      whole = screen.parent(screen.parent(tilt))
-      sway = screen.parent(screen.one("stroke", "#f1d9a7", inside: pole))
-      glow = screen.parent(screen.parent(screen.one("fill", "url(#alarm)", inside: pole)))
+      parts = Parts(screen, plate.name)
       launch = seen.held.find(index) else panic("it's launched")
       for frame, waited in model.waited_since_launch(seen.held, index)[..seen.end()] {
-        expect (screen.value(whole, frame) > 0.0) == (frame > launch)
-        if frame >= launch + plate.launch { expect screen.value(whole, frame) == 1.0 }
-        if frame <= launch { expect screen.value(sway, frame) == 0.0 }
-        if frame <= launch + plate.launch { expect screen.value(glow, frame) == 0.0 }
+        expect (parts.plate_opacity(screen, frame) > 0.0) == (frame > launch)
+        if frame >= launch + plate.launch { expect parts.plate_opacity(screen, frame) == 1.0 }
+        if frame <= launch { expect parts.sway(screen, frame) == 0.0 }
+        if frame <= launch + plate.launch { expect parts.glow_opacity(screen, frame) == 0.0 }
         wait = waited else continue
         if wait == 0 { continue }
 
         used = F64(wait) / F64(plate.lasts)
-        expect (screen.value(glow, frame) > 0.0) == (used > 0.85)
-
-        // Its openness is rounded to 0.01, so its swing is only known to within 0.76 degrees.
-        center = screen.at(dish, frame)
-        openness = screen.at(dish, frame, y: 1.0).distance(center)
-          / screen.at(dish, frame, x: 1.0).distance(center)
-        swing = screen.value(tilt, frame).hypot((openness - 0.3) * 150.0)
-        expect (swing - 0.8 - 31.0 * used.pow(2.5)).abs() < 0.76
+        expect (parts.glow_opacity(screen, frame) > 0.0) == (used > 0.85)
+        expect (parts.swing(screen, frame) - 0.8 - 31.0 * used.pow(2.5)).abs() < swing_rounding
       }
     }
   }
@@ -296,7 +285,7 @@ test "a failed opening says so, and ends as any failed attempt does" (
     expect_length(seen.svg, fall.frame + 75)
     expect seen.svg.contains(">No opening found<")
       and seen.svg.contains("plain attempt, P{fall.plate} falls at")
-    face = seen.screen.one("r", "34", inside: seen.screen.pole(fall.plate))
+    face = Parts(seen.screen, "P{fall.plate}").face
     feet = seen.screen.feet()
     for frame in fall.frame..seen.screen.frames {
       expect seen.screen.is_shown(face, frame) == (frame < fall.frame + 14)

@@ -1,6 +1,7 @@
 // These tests watch the plates in the finished picture, and compare them with the model.
 import random
 import ./model
+import ./parts { Parts, swing_rounding }
 import ./picture
 import ./samples { Life, Sample, doomed, trio }
 import ./search { Act }
@@ -23,18 +24,12 @@ fn watch(screen: Screen, act: Act, plate: Size) -> List<Sight> {
   held = model.hands(stage, stops.map(stop => stop.plate), after, Size(stops[after].bow))
   waited = model.waited(held, plate, 2)[if act.show.fall is none { held.size } else { 0 }..]
 
-  face = screen.parent(screen.one("r", "34", inside: screen.pole(plate)))
-  dish = screen.parent(face)
-  glow = screen.parent(screen.parent(screen.one("fill", "url(#alarm)", inside: screen.pole(plate))))
+  parts = Parts(screen, "P{plate}")
   List.filled_by((act.show.fall?.frame else held.size) + 1, frame => {
-    // It tips sideways and toward the audience in turn, which opens or closes its ellipse.
-    center = screen.at(dish, frame)
-    openness = screen.at(dish, frame, y: 1.0).distance(center)
-      / screen.at(dish, frame, x: 1.0).distance(center)
     Sight {
-      swing: screen.value(screen.parent(dish), frame).hypot((openness - 0.3) * 150.0),
-      turn: screen.value(face, frame),
-      glow: screen.value(glow, frame),
+      swing: parts.swing(screen, frame),
+      turn: parts.turn(screen, frame),
+      glow: parts.glow_opacity(screen, frame),
       is_held: held[frame % held.size] == plate,
       used: F64(waited[frame]) / F64(max(stage.plates[plate].lasts, 1)),
     }
@@ -47,9 +42,6 @@ fn for_each_plate(acts: [Act], look: fn([Sight])) {
     for plate in 0..act.show.stage.plates.size { look(watch(screen, act, plate)) }
   }
 }
-
-// The picture rounds a plate's openness to 0.01, so a swing is only known to within this.
-const swing_rounding = 0.76
 
 test "a drawn wobble only grows until she spins it, from slight to wild" (
   sample: Sample,
@@ -84,10 +76,9 @@ test "a drawn plate turns in every frame, and only slows until she spins it" (
 
 test "a pole sways against its plate's tilt, and less" {
   screen = Screen(picture.draw(trio()))
-  sway = screen.parent(screen.one("stroke", "#f1d9a7", inside: screen.pole(1)))
-  tilt = screen.parent(screen.parent(screen.one("r", "32", inside: screen.pole(1))))
+  parts = Parts(screen, "P1")
   for frame in 0..=screen.frames {
-    expect (screen.value(sway, frame) + screen.value(tilt, frame) / 11.0).abs() < 0.06
+    expect (parts.sway(screen, frame) + parts.tilt(screen, frame) / 11.0).abs() < 0.06
   }
 }
 
@@ -119,16 +110,15 @@ test "the plate that's named leaves its pole at that frame and breaks, and no ot
     fall = act.show.fall else continue
     screen = Screen(picture.draw(act))
     for plate in 0..act.show.stage.plates.size {
-      face = screen.one("r", "34", inside: screen.pole(plate))
-      pole = screen.one("stroke", "#f1d9a7", inside: screen.pole(plate))
+      Parts { face, rod, .. } = Parts(screen, "P{plate}")
 
       // A plate that leaves a leaning pole may stay as far from its foot, so this goes by two
       // marks.
       marks = [0.0, 100.0]
-      distances = marks.map(x => screen.at(pole, 0, x: x).distance(screen.at(face, 0)))
+      distances = marks.map(x => screen.at(rod, 0, x: x).distance(screen.at(face, 0)))
       for frame in 0..screen.frames {
         has_left = any i in 0..marks.size {
-          distance = screen.at(pole, frame, x: marks[i]).distance(screen.at(face, frame))
+          distance = screen.at(rod, frame, x: marks[i]).distance(screen.at(face, frame))
           (distance - distances[i]).abs() > 0.01
         }
 
@@ -161,28 +151,13 @@ test "poles stand as they were laid out, from left to right and from front to ba
   }
 }
 
-// The elements that show one plate.
-data Parts { name: Size, face: Size, underside: Size, glow: Size, warning: Size }
-
-fn parts_of(screen: Screen, plate_name: Str) -> Parts {
-  name = screen.saying(plate_name)[0]
-  pole = screen.parent(name)
-  Parts {
-    name,
-    face: screen.one("r", "34", inside: pole),
-    underside: screen.one("r", "32", inside: pole),
-    glow: screen.one("fill", "url(#alarm)", inside: pole),
-    warning: screen.one("font-size", "30", inside: pole),
-  }
-}
-
 // Returns the areas that mustn't be covered.
-fn Parts.areas(self, screen: Screen, frame: Int) -> List<Area> {
+fn areas_of(parts: Parts, screen: Screen, frame: Int) -> List<Area> {
   [
-    screen.circle_area(@face, frame),
-    screen.circle_area(@underside, frame),
-    screen.words_area(@name, frame),
-    screen.words_area(@warning, frame),
+    screen.circle_area(parts.face, frame),
+    screen.circle_area(parts.underside, frame),
+    screen.words_area(parts.name, frame),
+    screen.words_area(parts.warning, frame),
   ]
 }
 
@@ -218,10 +193,10 @@ test "at a shared spot nothing covers a plate or a name, and each has its own na
 ) {
   (act, sharing) = sharing_a_spot(seed)
   screen = Screen(picture.draw(act))
-  all = sharing.map(plate => parts_of(screen, act.show.stage.plates[plate].name))
+  all = sharing.map(plate => Parts(screen, act.show.stage.plates[plate].name))
   (plume, cheer) = (screen.one("d", "M-5 -54Q"), screen.saying("Brava!")[0])
   for frame in 0..screen.frames {
-    areas = all.map(parts => parts.areas(screen, frame))
+    areas = all.map(parts => areas_of(parts, screen, frame))
     for i, parts in all {
       [face, underside, name, _] = areas[i] else panic("four areas")
       for j in 0..i { expect not any_overlap(areas[i], areas[j]) }
@@ -271,9 +246,9 @@ test "a fan leans away from a plate behind it, and from the next fan" {
   route = List.filled_by(spots.size, plate => Size(plate))
   stage.speed = 100_000
   screen = Screen(picture.draw(search.with_bow(stage, route, none)))
-  all = stage.plates.map(plate => parts_of(screen, plate.name))
+  all = stage.plates.map(plate => Parts(screen, plate.name))
   for frame in 0..screen.frames {
-    areas = all.map(parts => parts.areas(screen, frame)[..3].map(area => area))
+    areas = all.map(parts => areas_of(parts, screen, frame)[..3].map(area => area))
     for i in 0..all.size {
       for j in 0..i { expect not any_overlap(areas[i], areas[j]) }
     }
@@ -288,6 +263,6 @@ test "a plate that falls from a fan crashes under its own pole's tip" {
   expect act.show.fall?.plate == weak
 
   screen = Screen(picture.draw(act))
-  tip = screen.at(parts_of(screen, "P{weak}").glow, 0)
+  tip = screen.at(Parts(screen, "P{weak}").glow, 0)
   expect (screen.at(screen.saying("CRASH!")[0], screen.frames).x - tip.x).abs() < 0.2
 }

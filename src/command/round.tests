@@ -1,5 +1,6 @@
 // Finding the round, bowing in it, and saying so if there's none.
 import server/scenarios { CommandResult, read_file, run_command }
+import ../parts { Parts }
 import ../viewer { Screen }
 import ./tool { duo, with_tool }
 
@@ -188,9 +189,8 @@ test "a steady plate doesn't hide the one that falls at the same spot" with scen
   with_tool(() => {
     expect run_command("- -o a.svg", input: stage) == CommandResult { exit_code: 1, stdout: sheet }
     screen = Screen(read_file("a.svg") else panic("no picture"))
-    names = ["Saucer", "Platter"].map(name => screen.saying(name)[0])
-    plates = names.map(name => screen.one("r", "34", inside: screen.parent(name)))
-    expect not screen.circle_area(plates[0], 82).overlaps(screen.circle_area(plates[1], 82))
-    expect not screen.words_area(names[0], 82).overlaps(screen.words_area(names[1], 82))
+    (saucer, platter) = (Parts(screen, "Saucer"), Parts(screen, "Platter"))
+    expect not screen.circle_area(saucer.face, 82).overlaps(screen.circle_area(platter.face, 82))
+    expect not screen.words_area(saucer.name, 82).overlaps(screen.words_area(platter.name, 82))
   })
 }
