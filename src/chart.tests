@@ -5,6 +5,7 @@ import ./samples { Life, Sample, trio }
 import ./search
 import ./show
 import ./viewer { Screen }
+import ./viewing { viewings }
 
 // She bows for 5 frames, and gets back to the first plate just in time.
 fn duo() -> Film {
@@ -119,4 +120,31 @@ test "a failed attempt's chart crosses out the plate that falls, as it falls" {
   expect screen.saying("falls at {in_seconds(fall.frame)} s").map(text => screen.parent(text))
     == [its_row]
   expect screen.all("fill-opacity", "0.16").is_empty()
+}
+
+test "the chart stays the round's, and its playhead follows her from the join" (
+  sample: Sample,
+  limit: Life?,
+) {
+  for seen in viewings(sample, limit) {
+    charts = [seen.svg, picture.draw(seen.act)].map(svg => {
+      (svg.cut_text(`<g font-size="13" fill="#cfc4e6">`).1 else "").cut_text(`<g id="playhead">`).0
+    })
+
+    expect charts[0] == charts[1] and charts[0] != ""
+
+    (screen, round, joined) = (seen.screen, seen.act.show.round, seen.opened.path.frames)
+    lines = screen.all("stroke", "#fff", inside: screen.one("id", "playhead"))
+    for frame in 0..(if seen.opened.fall is none { seen.end() } else { screen.frames }) {
+      shown = lines.filter(line => screen.is_shown(line, frame))
+      expect shown.size == if frame >= joined and seen.end() > joined { 1 } else { 0 }
+      line = shown.first() else continue
+
+      // This is its place halfway through the frame, since it jumps as some begin.
+      played = min(F64(frame) + 0.5, F64(seen.end())) - F64(joined)
+      in_lap = (F64(round.stops[seen.opened.joins].start) + played) % F64(round.frames)
+      x = screen.at(line, frame, x: screen.corners(line)[0].x, share: 0.5).x
+      expect (x - 130.0 - 700.0 * in_lap / F64(round.frames)).abs() < 0.06
+    }
+  }
 }

@@ -6,6 +6,7 @@ import ./samples { Life, Sample, trio }
 import ./search { Act }
 import ./tempo { Tempo }
 import ./viewer { Pixel, Screen }
+import ./viewing { viewings }
 
 // Where she stands to work a pole: to its left, by a distance that shrinks with the pole.
 fn beside(screen: Screen, plate: Size) -> Pixel {
@@ -59,6 +60,37 @@ test "in a failed attempt she follows the route, and stops when the plate falls"
         screen.at(feet, frame),
         points[frame.clamp(0, max(fall.frame - 1, 0)) % points.size],
       )
+    }
+  }
+}
+
+test "from bare poles she's at each plate that she holds, runs steadily between, and is cheered on cue" (
+  sample: Sample,
+  limit: Life?,
+) {
+  for seen in viewings(sample, limit) {
+    (screen, round, joined) = (seen.screen, seen.act.show.round, seen.opened.path.frames)
+    (feet, cheers) = (screen.feet(), screen.saying("Brava!"))
+    copies = screen.all("href", "#performer")
+    stands = List.filled_by(seen.act.show.stage.plates.size, plate => beside(screen, Size(plate)))
+
+    // `left` is the frame at which she last set off, from the pole `from`.
+    var from: Size = 0, left = 0
+    for frame in 0..seen.end() {
+      expect copies.count(one => screen.is_shown(one, frame)) == 1
+      in_lap = (round.stops[seen.opened.joins].start + frame - joined).floor_mod(round.frames)
+      is_bowing =
+        frame >= joined and round.stops.any(stop => stop.lets_go() <= in_lap < stop.sets_off())
+      expect cheers.any(cheer => screen.is_shown(cheer, frame)) == is_bowing
+
+      from = seen.held[frame] else from
+      if seen.held[frame] is not none or is_bowing { left = frame + 1 }
+      arrives = frame + (seen.held[frame..].find_where(hand => hand is not none) else break)
+      to = seen.held[arrives] else from
+      share = if frame < left { 0.0 } else { F64(frame - left) / F64(arrives - left) }
+      x = stands[from].x + (stands[to].x - stands[from].x) * share
+      y = stands[from].y + (stands[to].y - stands[from].y) * share
+      expect is_near(screen.at(feet, frame), Pixel { x, y })
     }
   }
 }

@@ -1,11 +1,12 @@
 import html
 import ./model { in_seconds }
 import ./opening_search
-import ./parts { Parts, swing_rounding }
-import ./samples { Life, Sample, briefly_planned, pair, row, trio }
+import ./parts { Parts }
+import ./samples { Life, Sample, briefly_planned, pair, row }
 import ./stage { Spot, Stage }
 import ./tempo { Tempo }
 import ./viewer { Screen, attribute }
+import ./viewing { viewings }
 
 fn animations(svg: Str) -> List<html.Tag> {
   html.tokens(svg).filter_map(token => {
@@ -121,34 +122,6 @@ test "no words run off the picture" (sample: Sample) {
   expect Screen(draw(spread_out(sample, name))).cut_words() == []
 }
 
-// An act from bare poles, with its picture, and the plate that the model has in her hand.
-data Viewing { act: Act, opened: Opening, svg: Text, screen: Screen, held: List<Size?> }
-
-fn Viewing.new(act: Act, opened: Opening) -> Viewing {
-  route = opened.path.route()
-  held = model.whole_act(act.show.stage, route, act.show.round.stops, opened.joins)
-  svg = draw(act, opened)
-  Viewing { act, opened, svg, screen: Screen(svg), held }
-}
-
-// Three laps take in the first, the one that repeats and its first repeat.
-fn Viewing.end(self) -> Int { @opened.fall?.frame else @held.size }
-
-// Returns an opening that joins partway through the lap, ones that drop a plate before the join and
-// after both the join and the seam, and the sample's.
-fn viewings(sample: Sample, limit: Life?) -> List<Viewing> {
-  past_seam = opening.judge(trio().show, [2, 1, 0, 1, 0], 3)
-  expect past_seam.path.frames == 37 and past_seam.fall?.frame == 73
-  act = sample.tidy(limit)
-  [
-    Viewing(pair(14), opening.judge(pair(14).show, [1, 0], 1)),
-    Viewing(pair(15), opening.judge(pair(15).show, [1, 0], 1)),
-    Viewing(trio(), past_seam),
-    Viewing(act, sample.opening(act)),
-    Viewing(act, opening_search.plan(act.show)),
-  ]
-}
-
 test "an opening and its first lap play once, and lead without a jump into a lap that repeats" (
   sample: Sample,
   limit: Life?,
@@ -185,92 +158,6 @@ test "the opening's sum is the heading until she joins, and then the round's is"
   for frame in 0..120 {
     expect screen.is_shown(before, frame) == (frame < 25)
       and screen.is_shown(after, frame) == (frame >= 25)
-  }
-}
-
-test "each plate appears during its launch, and then wobbles and glows by its true wait" (
-  sample: Sample,
-  limit: Life?,
-) {
-  for seen in viewings(sample, limit) {
-    screen = seen.screen
-    for index, plate in seen.act.show.stage.plates {
-      parts = Parts(screen, plate.name)
-      launch = seen.held.find(index) else panic("it's launched")
-      for frame, waited in model.waited_since_launch(seen.held, index)[..seen.end()] {
-        expect (parts.plate_opacity(screen, frame) > 0.0) == (frame > launch)
-        if frame >= launch + plate.launch { expect parts.plate_opacity(screen, frame) == 1.0 }
-        if frame <= launch { expect parts.sway(screen, frame) == 0.0 }
-        if frame <= launch + plate.launch { expect parts.glow_opacity(screen, frame) == 0.0 }
-        wait = waited else continue
-        if wait == 0 { continue }
-
-        used = F64(wait) / F64(plate.lasts)
-        expect (parts.glow_opacity(screen, frame) > 0.0) == (used > 0.85)
-        expect (parts.swing(screen, frame) - 0.8 - 31.0 * used.pow(2.5)).abs() < swing_rounding
-      }
-    }
-  }
-}
-
-test "from bare poles she's at each plate that she holds, runs steadily between, and is cheered on cue" (
-  sample: Sample,
-  limit: Life?,
-) {
-  for seen in viewings(sample, limit) {
-    (screen, round, joined) = (seen.screen, seen.act.show.round, seen.opened.path.frames)
-    (feet, cheers) = (screen.feet(), screen.saying("Brava!"))
-    copies = screen.all("href", "#performer")
-    stands = List.filled_by(
-      seen.act.show.stage.plates.size,
-      plate => screen.at(screen.pole(Size(plate)), 0, x: -26.0),
-    )
-
-    // `left` is the frame at which she last set off, from the pole `from`.
-    var from: Size = 0, left = 0
-    for frame in 0..seen.end() {
-      expect copies.count(one => screen.is_shown(one, frame)) == 1
-      in_lap = (round.stops[seen.opened.joins].start + frame - joined).floor_mod(round.frames)
-      is_bowing =
-        frame >= joined and round.stops.any(stop => stop.lets_go() <= in_lap < stop.sets_off())
-      expect cheers.any(cheer => screen.is_shown(cheer, frame)) == is_bowing
-
-      from = seen.held[frame] else from
-      if seen.held[frame] is not none or is_bowing { left = frame + 1 }
-      arrives = frame + (seen.held[frame..].find_where(hand => hand is not none) else break)
-      to = seen.held[arrives] else from
-      share = if frame < left { 0.0 } else { F64(frame - left) / F64(arrives - left) }
-      x = stands[from].x + (stands[to].x - stands[from].x) * share
-      y = stands[from].y + (stands[to].y - stands[from].y) * share + 1.0
-      expect screen.at(feet, frame).distance(viewer.Pixel { x, y }) < 0.3
-    }
-  }
-}
-
-test "the chart stays the round's, and its playhead follows her from the join" (
-  sample: Sample,
-  limit: Life?,
-) {
-  for seen in viewings(sample, limit) {
-    charts = [seen.svg, draw(seen.act)].map(svg => {
-      (svg.cut_text(`<g font-size="13" fill="#cfc4e6">`).1 else "").cut_text(`<g id="playhead">`).0
-    })
-
-    expect charts[0] == charts[1] and charts[0] != ""
-
-    (screen, round, joined) = (seen.screen, seen.act.show.round, seen.opened.path.frames)
-    lines = screen.all("stroke", "#fff", inside: screen.one("id", "playhead"))
-    for frame in 0..(if seen.opened.fall is none { seen.end() } else { screen.frames }) {
-      shown = lines.filter(line => screen.is_shown(line, frame))
-      expect shown.size == if frame >= joined and seen.end() > joined { 1 } else { 0 }
-      line = shown.first() else continue
-
-      // This is its place halfway through the frame, since it jumps as some begin.
-      played = min(F64(frame) + 0.5, F64(seen.end())) - F64(joined)
-      in_lap = (F64(round.stops[seen.opened.joins].start) + played) % F64(round.frames)
-      x = screen.at(line, frame, x: screen.corners(line)[0].x, share: 0.5).x
-      expect (x - 130.0 - 700.0 * in_lap / F64(round.frames)).abs() < 0.06
-    }
   }
 }
 
