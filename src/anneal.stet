@@ -21,15 +21,16 @@ pub data Score {
 
 pub Score is Ordered
 
-pub data Attempt { route: Route, score: Score }
+// A route that the search is weighing, whether or not it keeps the plates up.
+pub data Candidate { route: Route, score: Score }
 
-pub fn attempt(stage: Stage, take route: Route) -> Attempt {
+pub fn scored(stage: Stage, take route: Route) -> Candidate {
   round = schedule(stage, route)
   found = waits.of(stage, round)
   lateness = waits.lateness(found)
   gap = if lateness == 0 { waits.longest_gap(found).frames } else { 0 }
   score = Score { lateness, price: route.size * stop_price - gap, frames: round.frames }
-  Attempt { route, score }
+  Candidate { route, score }
 }
 
 // The score as one number, so that a step can give up a little of one part for much of another.
@@ -80,16 +81,16 @@ pub table Heat | share: F64 {
 // Returns the best route that it sees in this many changes.
 pub fn improve(
   stage: Stage,
-  take start: Attempt,
+  take start: Candidate,
   heat: Heat,
   changes: Size,
   edit rng: random.Rng,
-) -> Attempt {
+) -> Candidate {
   first_temperature = heat.share * F64(start.score.frames) / F64(start.route.size)
   var best = copy start, current = start
   for step in 0..changes {
     route = changed(current.route, stage.plates.size, heat, edit rng) else continue
-    next = attempt(stage, route)
+    next = scored(stage, route)
     if next.score < best.score { best = next }
 
     temperature = first_temperature * 0.02.pow(F64(step) / F64(changes))
@@ -106,14 +107,14 @@ const most_failed_cuts = 40_000
 // Cuts random stretches out of a route, for as long as that improves it. Annealing can't be left to
 // shorten a very long route. A cut saves so many stops that it would accept being late, and there
 // may be no way back from there.
-pub fn trim(stage: Stage, take start: Attempt, edit rng: random.Rng) -> Attempt {
+pub fn trim(stage: Stage, take start: Candidate, edit rng: random.Rng) -> Candidate {
   var best = start, failures = 0
   while failures < min(best.route.size.pow(2), most_failed_cuts) {
     failures += 1
     (a, b) = (rng.below(best.route.size), rng.below(best.route.size))
     route =
       tidied(best.route[..min(a, b)] + best.route[max(a, b)..], stage.plates.size) else continue
-    next = attempt(stage, route)
+    next = scored(stage, route)
     if next.score < best.score {
       best = next
       failures = 0

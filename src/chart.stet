@@ -24,9 +24,9 @@ data Catch { frame: Int, spare: Int }
 fn catches(film: Film, plate: Size, fades: [F64]) -> List<Catch> {
   lasts = F64(film.show.stage.plates[plate].lasts)
   var found = List<Catch>()
-  for frame, beat in film.beats {
-    if beat.doing is not :spinning or beat.elapsed > 0 { continue }
-    if film.show.round.stops[beat.stop].plate != plate { continue }
+  for frame, still in film.stills {
+    if still.doing is not :spinning or still.elapsed > 0 { continue }
+    if film.show.round.stops[still.stop].plate != plate { continue }
     spare = ((1.0 - fades[frame]) * lasts).round().to_int() else panic("a fade is from 0 to 1")
     found.push(Catch { frame, spare })
   }
@@ -38,7 +38,7 @@ fn catches(film: Film, plate: Size, fades: [F64]) -> List<Catch> {
 fn outline(film: Film, fades: [F64]) -> Text {
   var path = "M{left} 0"
   for frame, fade in fades {
-    if frame < film.length() and film.beats[frame].elapsed > 0 { continue }
+    if frame < film.length() and film.stills[frame].elapsed > 0 { continue }
     path.add("L{number(x_at(film, frame))} {number((fade - 1.0) * bar_height)}")
   }
 

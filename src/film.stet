@@ -12,71 +12,71 @@ pub type Doing = spinning | bowing | running | aghast
 // One frame of her time. It's the one after `elapsed` others, in an action that takes `length`.
 // `stop` is an index into the round, or into the opening's path if `is_opening`. A launch counts as
 // spinning.
-pub data Beat { stop: Size, doing: Doing, elapsed: Int, length: Int, is_opening: Bool = false }
+pub data Still { stop: Size, doing: Doing, elapsed: Int, length: Int, is_opening: Bool = false }
   where 0 <= elapsed < length
 
 // How long the picture dwells on a fallen plate before it starts again.
 pub const aftermath = 3 * frames.per_second
 
-// Whether this beat is what the round has her doing at a frame of its first lap or its second.
-spec fn is_on_cue(beat: Beat, round: Round, frame: Int) -> Bool {
-  stop = round.stops.get(beat.stop) else return false
-  began = (if frame < round.frames { frame } else { frame - round.frames }) - beat.elapsed
-  match beat.doing {
-    :spinning => began == stop.start and beat.length == stop.spin
-    :bowing => began == stop.start + stop.spin and beat.length == stop.bow
-    :running => began == stop.start + stop.spin + stop.bow and beat.length == stop.run
+// Whether this still is what the round has her doing at a frame of its first lap or its second.
+spec fn is_on_cue(still: Still, round: Round, frame: Int) -> Bool {
+  stop = round.stops.get(still.stop) else return false
+  began = (if frame < round.frames { frame } else { frame - round.frames }) - still.elapsed
+  match still.doing {
+    :spinning => began == stop.start and still.length == stop.spin
+    :bowing => began == stop.start + stop.spin and still.length == stop.bow
+    :running => began == stop.start + stop.spin + stop.bow and still.length == stop.run
     :aghast => false
   }
 }
 
 // Returns the first frames of the round, which repeats if need be. It stops partway through an
 // action, since a hopeless run across a huge stage may take weeks.
-fn first_beats(round: Round, count: Int, is_opening: Bool = false) -> List<Beat> {
+fn first_stills(round: Round, count: Int, is_opening: Bool = false) -> List<Still> {
   proved require 0 <= count < 2 * round.frames
   claim result.size == count
-  claim every frame, beat in result {
-    is_on_cue(beat, round, frame) and beat.is_opening == is_opening
+  claim every frame, still in result {
+    is_on_cue(still, round, frame) and still.is_opening == is_opening
   }
 
-  var beats = List<Beat>()
+  var stills = List<Still>()
   loop {
-    invariant beats.size <= count and (beats.size == 0 or beats.size == round.frames)
+    invariant stills.size <= count and (stills.size == 0 or stills.size == round.frames)
 
-    spec lap = beats.size
+    spec lap = stills.size
     for index, stop in round.stops {
-      invariant beats.size == lap + (round.stops.get(index)?.start else round.frames)
+      invariant stills.size == lap + (round.stops.get(index)?.start else round.frames)
 
       actions = [(Doing.spinning, stop.spin), (Doing.bowing, stop.bow), (Doing.running, stop.run)]
       for done, (doing, length) in actions {
-        invariant beats.size
+        invariant stills.size
           == lap
             + stop.start
             + (if done > 0 { stop.spin } else { 0 })
             + (if done > 1 { stop.bow } else { 0 })
             + (if done > 2 { stop.run } else { 0 })
 
-        spec began = beats.size
+        spec began = stills.size
         for elapsed in 0..length {
-          invariant beats.size <= count and beats.size == began + elapsed
+          invariant stills.size <= count and stills.size == began + elapsed
 
-          if beats.size == count { return beats }
-          beats.push(Beat { stop: index, doing, elapsed, length, is_opening })
+          if stills.size == count { return stills }
+          stills.push(Still { stop: index, doing, elapsed, length, is_opening })
         }
       }
     }
   }
 }
 
-// Whether this beat is what she's doing at a frame of an opening, or of the laps that follow it.
-spec fn is_on_opening_cue(beat: Beat, opened: Opening, frame: Int) -> Bool {
+// Whether this still is what she's doing at a frame of an opening, or of the laps that follow it.
+spec fn is_on_opening_cue(still: Still, opened: Opening, frame: Int) -> Bool {
   round = opened.show.round
   joining = round.stops.get(opened.joins) else return false
   if frame < opened.path.frames {
-    beat.is_opening and is_on_cue(beat, opened.path, frame)
+    still.is_opening and is_on_cue(still, opened.path, frame)
   } else {
-    not beat.is_opening
-      and is_on_cue(beat, round, (joining.start + frame - opened.path.frames) % round.frames)
+    not still.is_opening
+      and is_on_cue(still, round, (joining.start + frame - opened.path.frames) % round.frames)
   }
 }
 
@@ -88,7 +88,7 @@ pub type Film {
   pub readonly opened: Opening?,
   pub readonly fall: Fall?,
   pub readonly lead_in: Size,  // the frames that play only once
-  pub readonly beats: List<Beat>,
+  pub readonly stills: List<Still>,
 }
   claim @fall == if @opened is some(opened) { opened.fall } else { @show.fall }
   claim @lead_in
@@ -98,25 +98,25 @@ pub type Film {
       0
     }
   // The part of a loop's film that repeats has just the round's frames.
-  claim @beats.size
+  claim @stills.size
     == if @fall is some(fall) { fall.frame + aftermath } else { @lead_in + @show.round.frames }
   // Until any fall, each frame has her doing what the opening or the round says.
   claim if @opened is some(opened) { identical(opened.show, @show) }
-  claim every frame, beat in @beats {
+  claim every frame, still in @stills {
     if @fall is some(fall) and frame >= fall.frame {
-      beat.doing is :aghast
+      still.doing is :aghast
     } else if @opened is some(opened) {
-      is_on_opening_cue(beat, opened, frame)
+      is_on_opening_cue(still, opened, frame)
     } else {
-      not beat.is_opening and is_on_cue(beat, @show.round, frame)
+      not still.is_opening and is_on_cue(still, @show.round, frame)
     }
   }
 
-fn add_aftermath(edit beats: List<Beat>) {
-  stop = beats.last()?.stop else 0
-  is_opening = beats.last()?.is_opening else false
+fn add_aftermath(edit stills: List<Still>) {
+  stop = stills.last()?.stop else 0
+  is_opening = stills.last()?.is_opening else false
   for elapsed in 0..aftermath {
-    beats.push(Beat { stop, doing: :aghast, elapsed, length: aftermath, is_opening })
+    stills.push(Still { stop, doing: :aghast, elapsed, length: aftermath, is_opening })
   }
 }
 
@@ -124,9 +124,9 @@ pub fn Film.new(take show: Show) -> Film {
   claim identical(result.show, old show) and result.opened is none
 
   fall = show.fall
-  var beats = first_beats(show.round, fall?.frame else show.round.frames)
-  if fall is not none { add_aftermath(edit beats) }
-  Film { show, opened: none, fall, lead_in: 0, beats }
+  var stills = first_stills(show.round, fall?.frame else show.round.frames)
+  if fall is not none { add_aftermath(edit stills) }
+  Film { show, opened: none, fall, lead_in: 0, stills }
 }
 
 pub fn Film.from_bare_poles(opened: Opening) -> Film {
@@ -134,33 +134,33 @@ pub fn Film.from_bare_poles(opened: Opening) -> Film {
 
   (round, join_frame) = (opened.show.round, opened.path.frames)
   count = opened.fall?.frame else (join_frame + 2 * round.frames)
-  var beats = first_beats(opened.path, min(count, join_frame), is_opening: true)
-  lap = first_beats(round, round.frames)
-  while beats.size < count {
-    beats.push(lap[(round.stops[opened.joins].start + beats.size - join_frame) % round.frames])
+  var stills = first_stills(opened.path, min(count, join_frame), is_opening: true)
+  lap = first_stills(round, round.frames)
+  while stills.size < count {
+    stills.push(lap[(round.stops[opened.joins].start + stills.size - join_frame) % round.frames])
   }
 
-  if opened.fall is not none { add_aftermath(edit beats) }
+  if opened.fall is not none { add_aftermath(edit stills) }
   lead_in = if opened.fall is none { Size(join_frame + round.frames) } else { 0 }
-  Film { show: opened.show, opened, fall: opened.fall, lead_in, beats }
+  Film { show: opened.show, opened, fall: opened.fall, lead_in, stills }
 }
 
-pub fn Film.length(self) -> Size { @beats.size }
+pub fn Film.length(self) -> Size { @stills.size }
 
-// Returns the plate at a beat's stop.
-pub fn Film.plate_at(self, beat: Beat) -> Size {
-  if beat.is_opening and @opened is some(opened) { return opened.path.stops[beat.stop].plate }
-  @show.round.stops[beat.stop].plate
+// Returns the plate at a still's stop.
+pub fn Film.plate_at(self, still: Still) -> Size {
+  if still.is_opening and @opened is some(opened) { return opened.path.stops[still.stop].plate }
+  @show.round.stops[still.stop].plate
 }
 
-// Returns the plate that she runs to from a beat's stop.
-pub fn Film.plate_after(self, beat: Beat) -> Size {
+// Returns the plate that she runs to from a still's stop.
+pub fn Film.plate_after(self, still: Still) -> Size {
   stops = @show.round.stops
-  if beat.is_opening and @opened is some(opened) {
-    return opened.path.stops.get(beat.stop + 1)?.plate else stops[opened.joins].plate
+  if still.is_opening and @opened is some(opened) {
+    return opened.path.stops.get(still.stop + 1)?.plate else stops[opened.joins].plate
   }
 
-  stops[next_index(beat.stop, stops.size)].plate
+  stops[next_index(still.stop, stops.size)].plate
 }
 
 // Returns how much of its time a plate has used: 0 when it's just been spun, and 1 as it falls.
@@ -174,13 +174,13 @@ pub fn Film.fades(self, plate: Size) -> List<F64> {
   var fade = 0.0, waited = 0, fades = List<F64>()
   for _ in 0..passes {
     fades = [fade]
-    for beat in @beats {
-      if beat.doing is :spinning and @plate_at(beat) == plate {
-        left = beat.length - beat.elapsed
+    for still in @stills {
+      if still.doing is :spinning and @plate_at(still) == plate {
+        left = still.length - still.elapsed
         fade *= F64(left - 1) / F64(left)
         waited = 0
         is_launched = true
-      } else if is_launched and beat.doing is not :aghast {
+      } else if is_launched and still.doing is not :aghast {
         waited += 1
         fade = F64(waited) / F64(lasts)
       }
@@ -200,7 +200,7 @@ const appearing = 12
 pub fn Film.presence(self, plate: Size) -> List<F64>? {
   if @opened is none { return none }
 
-  launch = @beats.find_where(beat => beat.doing is :spinning and @plate_at(beat) == plate)
+  launch = @stills.find_where(still => still.doing is :spinning and @plate_at(still) == plate)
   length = F64(min(@show.stage.plates[plate].launch, appearing))
   List.filled_by(@length() + 1, frame => {
     if launch is some(start) { (F64(frame - start) / length).clamp(0.0, 1.0) } else { 0.0 }

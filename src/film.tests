@@ -9,7 +9,7 @@ fn film_of(stage: Stage, route: [Size], bow: Bow = round.no_bow) -> Film {
 
 test "a plate fades until she takes hold of it, and recovers as she spins it" {
   film = film_of(row([(0, 4, 2), (1, 10, 1)]), [0, 1], Bow { after: 1, frames: 1 })
-  expect film.beats.map(beat => beat.doing)
+  expect film.stills.map(still => still.doing)
     == [:spinning, :spinning, :running, :spinning, :bowing, :running]
   expect film.fades(0) == [1.0, 0.5, 0.0, 0.25, 0.5, 0.75, 1.0]
   expect film.fades(1) == [0.2, 0.3, 0.4, 0.5, 0.0, 0.1, 0.2]
@@ -17,7 +17,7 @@ test "a plate fades until she takes hold of it, and recovers as she spins it" {
 
 test "a failed attempt starts fresh, and runs until its plate has faded away" {
   film = film_of(row([(0, 7, 2), (3, 7, 1)]), [0, 1])
-  expect film.length() == 13 + aftermath and film.beats[13].doing is :aghast
+  expect film.length() == 13 + aftermath and film.stills[13].doing is :aghast
   expect film.fades(1)[0] == 0.0 and film.fades(1)[13] == 1.0
 }
 
@@ -68,8 +68,8 @@ test "from bare poles, each frame has the model's plate in her hand, and the mod
   for plate in 0..stage.plates.size {
     (fades, waited) = (film.fades(plate), model.waited_since_launch(held, plate))
     for frame in 0..(film.fall?.frame else film.length()) {
-      beat = film.beats[frame]
-      expect (beat.doing is :spinning and film.plate_at(beat) == plate) == (held[frame] == plate)
+      still = film.stills[frame]
+      expect (still.doing is :spinning and film.plate_at(still) == plate) == (held[frame] == plate)
       if held[frame] == plate { continue }
 
       used = waited[frame + 1].map(wait => F64(wait) / F64(stage.plates[plate].lasts))

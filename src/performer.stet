@@ -1,6 +1,6 @@
 // Draws the performer, and the marks on the floor that she follows.
 import markup
-import ./film { Beat, Film }
+import ./film { Still, Film }
 import ./frames
 import ./pose { Pose }
 import ./round { Bow }
@@ -23,10 +23,10 @@ fn bow_facing(place: Place) -> F64 {
 
 fn mix(from: F64, to: F64, share: F64) -> F64 { from + (to - from) * share }
 
-fn stance(film: Film, view: View, beat: Beat, before: Stance?) -> Stance {
-  here = place_at(film, view, film.plate_at(beat))
-  held = pose.during(beat)
-  match beat.doing {
+fn stance(film: Film, view: View, still: Still, before: Stance?) -> Stance {
+  here = place_at(film, view, film.plate_at(still))
+  held = pose.during(still)
+  match still.doing {
     :spinning => Stance { place: here, facing: 1.0, pose: held }
     :bowing => Stance { place: here, facing: bow_facing(here), pose: held }
     :aghast => Stance {
@@ -35,8 +35,8 @@ fn stance(film: Film, view: View, beat: Beat, before: Stance?) -> Stance {
       pose: held,
     }
     :running => {
-      next = place_at(film, view, film.plate_after(beat))
-      share = F64(beat.elapsed) / F64(beat.length)
+      next = place_at(film, view, film.plate_after(still))
+      share = F64(still.elapsed) / F64(still.length)
       point = Point {
         x: mix(here.point.x, next.point.x, share),
         y: mix(here.point.y, next.point.y, share),
@@ -51,7 +51,7 @@ fn stance(film: Film, view: View, beat: Beat, before: Stance?) -> Stance {
 // Returns her stance at each frame, and at the end.
 pub fn stances(film: Film, view: View) -> List<Stance> {
   var all = List<Stance>()
-  for beat in film.beats { all.push(stance(film, view, beat, all.last())) }
+  for still in film.stills { all.push(stance(film, view, still, all.last())) }
   all.push(if film.fall is none { all[film.lead_in] } else { all[all.size - 1] })
   all
 }
@@ -148,6 +148,6 @@ pub fn bow_mark(film: Film, view: View, gap: Bow) -> Html {
   place.draw("""
     <path transform="scale(1.25 0.45)" d="M0 -26L7 -9L25 -8L11 4L15 21L0 12L-15 21L-11 4L-25 -8L-7 -9Z" fill="#ffd23f"/>
     <text x="{label_x}" y="4" font-size="12" font-style="italic" fill="#ffd23f" text-anchor="middle">{words}</text>
-    {smil.shown(film.beats.map(beat => beat.doing is :bowing), cheer, film.lead_in)}
+    {smil.shown(film.stills.map(still => still.doing is :bowing), cheer, film.lead_in)}
     """)
 }

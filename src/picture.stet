@@ -57,7 +57,7 @@ fn subtitle(film: Film) -> Html {
     (none, some(fall)) => caption(cues.fall_line(film.show, fall))
     (some(opened), some(fall)) => caption(cues.opening_fall_line(opened, fall))
     (some(opened), none) => {
-      is_opening = film.beats.map(beat => beat.is_opening)
+      is_opening = film.stills.map(still => still.is_opening)
       before = smil.shown(is_opening, caption(cues.opening_sum_line(opened)), film.lead_in)
       after = smil.shown(
         is_opening.map(is_so => not is_so),

@@ -29,12 +29,12 @@ fn wobbling_plate(plate: Size, seen: [Wobble], lead_in: Size) -> Html {
 
   // The plate's low side travels round it. So it tips sideways, and a quarter of a turn later it
   // tips toward the audience and shows more of its face.
-  openings = seen.map(wobble => Point { x: 1.0, y: 0.3 + wobble.swing / 150.0 * wobble.turn.cos() })
+  squashes = seen.map(wobble => Point { x: 1.0, y: 0.3 + wobble.swing / 150.0 * wobble.turn.cos() })
   dish: Html = """
     <circle cy="11" r="32" fill="#9d93ad"/>{spinning}
     """
   tilts = seen.map(wobble => wobble.swing * wobble.turn.sin())
-  smil.turned(tilts, smil.scaled(openings, dish, lead_in), lead_in)
+  smil.turned(tilts, smil.scaled(squashes, dish, lead_in), lead_in)
 }
 
 fn alarm(tip: Point) -> Html {

@@ -1,7 +1,7 @@
 // How the performer holds herself in each frame. She faces right, and angles are clockwise degrees,
 // so a positive one leans her body forward and swings a limb back.
 import math { pi, tau }
-import ./film { Beat }
+import ./film { Still }
 
 // The first of each pair is the limb that's nearer the audience.
 pub data Pose {
@@ -27,8 +27,8 @@ fn Pose.eased(self, share: F64) -> Pose {
   }
 }
 
-fn running(beat: Beat) -> Pose {
-  stride = F64(beat.elapsed) / 11.0 * tau
+fn running(still: Still) -> Pose {
+  stride = F64(still.elapsed) / 11.0 * tau
   (swing, lift) = (stride.sin(), stride.cos())
   Pose {
     hop: 5.0 * swing.abs(),
@@ -41,8 +41,8 @@ fn running(beat: Beat) -> Pose {
 }
 
 // One hand whips the pole, and the other is flung out for balance.
-fn spinning(beat: Beat) -> Pose {
-  whip = (F64(beat.elapsed) / 4.0 * tau).sin()
+fn spinning(still: Still) -> Pose {
+  whip = (F64(still.elapsed) / 4.0 * tau).sin()
   Pose {
     lean: -4.0,
     shoulders: [-92.0 + 12.0 * whip, 105.0],
@@ -53,9 +53,9 @@ fn spinning(beat: Beat) -> Pose {
 }
 
 // She fills a long gap with several bows, and throws up her arms between them.
-fn bowing(beat: Beat) -> Pose {
-  bows = max(beat.length / 55, 1)
-  depth = min(1.3 * (F64(beat.elapsed * bows) / F64(beat.length) * pi).sin().powi(2), 1.0)
+fn bowing(still: Still) -> Pose {
+  bows = max(still.length / 55, 1)
+  depth = min(1.3 * (F64(still.elapsed * bows) / F64(still.length) * pi).sin().powi(2), 1.0)
   Pose {
     lean: -6.0 + 78.0 * depth,
     shoulders: [-140.0 + 95.0 * depth, 140.0 - 45.0 * depth],
@@ -74,28 +74,28 @@ const aghast = Pose {
 }
 
 // Each action starts and ends upright, so that any can follow any other, even across the seam.
-pub fn during(beat: Beat) -> Pose {
-  ease_in = min(F64(beat.elapsed) / 2.0, 1.0)
-  ease = min(ease_in, F64(beat.length - beat.elapsed) / 2.0)
-  match beat.doing {
-    :running => running(beat).eased(ease)
-    :spinning => spinning(beat).eased(ease)
-    :bowing => bowing(beat).eased(ease)
+pub fn during(still: Still) -> Pose {
+  ease_in = min(F64(still.elapsed) / 2.0, 1.0)
+  ease = min(ease_in, F64(still.length - still.elapsed) / 2.0)
+  match still.doing {
+    :running => running(still).eased(ease)
+    :spinning => spinning(still).eased(ease)
+    :bowing => bowing(still).eased(ease)
     :aghast => aghast.eased(ease_in)
   }
 }
 
 test "each action starts upright" {
-  expect during(Beat { stop: 0, doing: each(film.Doing.all), elapsed: 0, length: 30 }) == Pose {}
+  expect during(Still { stop: 0, doing: each(film.Doing.all), elapsed: 0, length: 30 }) == Pose {}
 }
 
 test "each action of a loop is halfway back to upright in its last frame" {
-  last = Beat { stop: 0, doing: :running, elapsed: 29, length: 30 }
+  last = Still { stop: 0, doing: :running, elapsed: 29, length: 30 }
   expect during(last) == running(last).eased(0.5)
-  expect during(Beat { ..last, doing: :spinning }) == spinning(last).eased(0.5)
-  expect during(Beat { ..last, doing: :bowing }) == bowing(last).eased(0.5)
+  expect during(Still { ..last, doing: :spinning }) == spinning(last).eased(0.5)
+  expect during(Still { ..last, doing: :bowing }) == bowing(last).eased(0.5)
 }
 
 test "she's bent low in the middle of a bow" {
-  expect during(Beat { stop: 0, doing: :bowing, elapsed: 15, length: 30 }).lean > 60.0
+  expect during(Still { stop: 0, doing: :bowing, elapsed: 15, length: 30 }).lean > 60.0
 }

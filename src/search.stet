@@ -1,6 +1,6 @@
 // Plans the act: looks for a route, and then puts the bow in its longest gap.
 import random
-import ./anneal { Attempt, Route }
+import ./anneal { Candidate, Route }
 import ./explore
 import ./frames { Frames }
 import ./gaps
@@ -79,9 +79,9 @@ fn nearest_first(stage: Stage) -> Route {
 }
 
 // Anneals from several starts, and returns the best that it sees.
-fn best_from_tours(stage: Stage, settings: Settings, edit rng: random.Rng) -> Attempt {
+fn best_from_tours(stage: Stage, settings: Settings, edit rng: random.Rng) -> Candidate {
   tour = nearest_first(stage)
-  var best = anneal.attempt(stage, tour)
+  var best = anneal.scored(stage, tour)
   for restart in 0..restarts * settings.effort {
     // Some acts only work if a strong plate is left out of every other tour. Small changes seldom
     // grow one tour into two, so some starts have several.
@@ -89,7 +89,7 @@ fn best_from_tours(stage: Stage, settings: Settings, edit rng: random.Rng) -> At
     var route = Route()
     for _ in 0..tours { route.extend(tour) }
 
-    found = anneal.improve(stage, anneal.attempt(stage, route), :hot, settings.changes, edit rng)
+    found = anneal.improve(stage, anneal.scored(stage, route), :hot, settings.changes, edit rng)
     if found.score < best.score { best = found }
   }
 
@@ -122,7 +122,7 @@ pub fn plan(stage: Stage, settings: Settings = Settings {}) -> Act {
   if best.score.lateness > 0 {
     match explore.search(stage, settings.budget * settings.effort) {
       // It puts off a plate that isn't urgent, so its lap may be as long as any plate lasts.
-      :found(route) => best = anneal.trim(stage, anneal.attempt(stage, route), edit rng)
+      :found(route) => best = anneal.trim(stage, anneal.scored(stage, route), edit rng)
       :impossible => if_late = :impossible
       :gave_up => {}
     }
