@@ -5,8 +5,8 @@ import ./film { Film }
 import ./frames { seconds }
 import ./opening { Opening }
 import ./poles
-import ./round { Bow }
 import ./smil { Point, number }
+import ./waits { Gap }
 
 const left = 130.0
 const span = 700.0
@@ -83,7 +83,7 @@ fn row(film: Film, plate: Size) -> Html {
 }
 
 // The band covers her bow. If that's shorter than the gap, the rest of the gap isn't in the lap.
-fn gap_band(film: Film, gap: Bow, bottom: Int) -> Html {
+fn gap_band(film: Film, gap: Gap, bottom: Int) -> Html {
   stop = film.show.round.stops[gap.after]
   (from, to) = (x_at(film, stop.lets_go()), x_at(film, stop.sets_off()))
 
@@ -121,7 +121,7 @@ fn joining_playhead(film: Film, opened: Opening, lap: Film, bottom: Int) -> Html
 }
 
 // With an opening, the chart is still the round's.
-pub fn draw(film: Film, gap: Bow?) -> Html {
+pub fn draw(film: Film, gap: Gap?) -> Html {
   bottom = rows_end(film)
   if film.opened is some(opened) {
     lap = Film(film.show)
@@ -134,7 +134,7 @@ pub fn draw(film: Film, gap: Bow?) -> Html {
 
 fn rows_end(film: Film) -> Int { top + film.show.stage.plates.size * row_height + 4 }
 
-fn with_playhead(film: Film, gap: Bow?, playhead: Html) -> Html {
+fn with_playhead(film: Film, gap: Gap?, playhead: Html) -> Html {
   count = film.show.stage.plates.size
   bottom = rows_end(film)
   band: Html = if gap is some(longest) { gap_band(film, longest, bottom) } else { "" }

@@ -2,11 +2,10 @@
 import unicode
 import ./frames { seconds }
 import ./opening { Opening }
-import ./round { Bow }
 import ./search { Act }
 import ./show { Fall, Show }
 import ./tempo { Tempo, beats_in }
-import ./waits
+import ./waits { Gap }
 
 fn duration(count: Int) -> Text { "{count.with_noun("frame", "frames")} ({seconds(count)} s)" }
 
@@ -28,7 +27,7 @@ fn tempo_line(show: Show, tempo: Tempo) -> Text {
   "At {tempo} beats a minute, {verdict}."
 }
 
-pub fn gap_line(show: Show, gap: Bow) -> Text {
+pub fn gap_line(show: Show, gap: Gap) -> Text {
   if gap.frames == 0 { return "There's no gap for a bow." }
 
   stop = show.round.stops[gap.after]

@@ -1,4 +1,5 @@
 import ./model { in_seconds }
+import ./round
 import ./samples { Life, Sample, row, trio }
 
 const trio_sheet = """

@@ -3,9 +3,9 @@ import markup
 import ./film { Still, Film }
 import ./frames
 import ./pose { Pose }
-import ./round { Bow }
 import ./smil { Point, number }
 import ./view { Place, View }
+import ./waits { Gap }
 
 // `facing` is 1 if she faces right, and -1 if she faces left.
 pub data Stance { place: Place, facing: F64, pose: Pose }
@@ -133,7 +133,7 @@ pub fn route(film: Film, view: View) -> Html {
 }
 
 // Marks the place of the longest gap with a star, and says how long she bows there.
-pub fn bow_mark(film: Film, view: View, gap: Bow) -> Html {
+pub fn bow_mark(film: Film, view: View, gap: Gap) -> Html {
   if gap.frames == 0 { return "" }
 
   stop = film.show.round.stops[gap.after]

@@ -7,10 +7,10 @@ import ./opening { Opening }
 import ./performer
 import ./poles
 import ./rigging
-import ./round { Bow }
 import ./search { Act }
 import ./smil
 import ./view { View }
+import ./waits { Gap }
 
 const scenery: Html = embed "scenery.html"
 
@@ -72,8 +72,8 @@ fn subtitle(film: Film) -> Html {
 pub fn draw(act: Act, opened: Opening? = none) -> Text {
   film = if opened is some(given) { Film.from_bare_poles(given) } else { Film(act.show) }
   seen = View(act.show.stage)
-  gap: Bow? = if act.verdict is :endless(longest) { longest } else { none }
-  bow: Html = if gap is some(longest) { performer.bow_mark(film, seen, longest) } else { "" }
+  gap: Gap? = if act.verdict is :endless(longest) { longest } else { none }
+  star: Html = if gap is some(longest) { performer.bow_mark(film, seen, longest) } else { "" }
   height = view.height + chart.height(act.show.stage.plates.size)
   title = title_of(film)
   svg: Html = """
@@ -83,7 +83,7 @@ pub fn draw(act: Act, opened: Opening? = none) -> Text {
     <text x="480" y="36" font-size="27" font-weight="bold" fill="#ffe29a" text-anchor="middle">{title}</text>
     {subtitle(film)}
     {performer.route(film, seen)}
-    {bow}
+    {star}
     {cast(film, seen)}
     <g transform="translate(0 {view.height})">{chart.draw(film, gap)}</g>
     </svg>

@@ -10,7 +10,7 @@ pub inline fn Stop.lets_go(self) -> Int { @start + @spin }
 pub inline fn Stop.sets_off(self) -> Int { @start + @spin + @bow }
 pub inline fn Stop.end(self) -> Int { @start + @spin + @bow + @run }
 
-// A pause of `frames` after the spin at the stop with the index `after`.
+// The bow that she takes: a pause of `frames` after the spin at the stop with the index `after`.
 pub data Bow { after: Size, frames: Size }
 
 pub const no_bow = Bow { after: 0, frames: 0 }

@@ -8,6 +8,7 @@ import ./round { Bow, Round, is_brisk, schedule }
 import ./show { Show }
 import ./stage { Stage }
 import ./tempo { Tempo, fit_bow, is_fitted }
+import ./waits { Gap }
 
 pub type Effort = Int where 1 <= it <= 1000
 
@@ -22,7 +23,7 @@ pub data Settings {
 }
 
 pub type Verdict =
-  | endless(gap: Bow)  // the route's longest gap, which is where she bows
+  | endless(gap: Gap)  // the route's longest gap, which is where she bows
   | impossible         // every order of visits was ruled out
   | not_found
 
@@ -102,7 +103,7 @@ pub fn with_bow(stage: Stage, route: [Size], bow_limit: Frames?, tempo: Tempo? =
   claim result.verdict is :endless(_) and result.tempo == tempo and bows_up_to(result, bow_limit)
 
   gap = gaps.longest(stage, route)
-  var bow = Bow { ..gap, frames: min(gap.frames, bow_limit else gap.frames) }
+  var bow = Bow { after: gap.after, frames: min(gap.frames, bow_limit else gap.frames) }
   plain = schedule(stage, route)
   if tempo is some(given) { bow.frames = fit_bow(plain.frames, bow.frames, given) }
 

@@ -27,7 +27,7 @@ test "the best attempt at an impossible stage drops the weak plate" {
 test "the model agrees with each plan, and allows no longer bow" (sample: Sample) {
   stage = sample.stage()
   act = plan(stage, Settings { seed: sample.seed, changes: 10 })
-  gap = if act.verdict is :endless(bow) { bow } else { round.no_bow }
+  gap = if act.verdict is :endless(longest) { longest } else { Gap { after: 0, frames: 0 } }
   held = model.hands(stage, act.route(), gap.after, gap.frames)
   expect act.show.round.frames == held.size
   expect act.show.fall.map(fall => (fall.plate, fall.frame)) == model.first_fall(stage, held)

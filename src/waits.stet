@@ -1,5 +1,5 @@
 // How long the plates wait in a round, and how much room that leaves for a bow.
-import ./round { Bow, Round, Stop, next_index }
+import ./round { Round, Stop, next_index }
 import ./stage { Stage }
 
 // A plate's wait from the end of one spin to the start of its next, which may be across the seam.
@@ -107,9 +107,14 @@ pub spec fn has_room(waits: [Wait], stop: Int, frames: Int) -> Bool {
   }
 }
 
+// Room for a pause of up to `frames` after the spin at the stop with the index `after`. The bow
+// that she takes there may be shorter, so what's said of her bow has to come from the round's
+// stops.
+pub data Gap { after: Size, frames: Size }
+
 // Returns the longest pause that would drop no plate, and the earliest stop that allows it. A pause
 // lengthens each wait that spans it, so the one with the least to spare sets its limit.
-pub fn longest_gap(waits: [Wait]) -> Bow {
+pub fn longest_gap(waits: [Wait]) -> Gap {
   require waits.size >= 1, lateness(waits) == 0
   proved require every wait in waits { wait.until_stop < waits.size }
   claim result.after < waits.size and has_room(waits, result.after, result.frames)
@@ -145,5 +150,5 @@ pub fn longest_gap(waits: [Wait]) -> Bow {
   }
 
   after = room.find_max_by(frames => frames) else panic("a round has a stop")
-  Bow { after, frames: Size(room[after]) }
+  Gap { after, frames: Size(room[after]) }
 }

@@ -11,12 +11,12 @@ test "measures each wait, and finds the gap between the weak plate's closest vis
     Wait { until_stop: 0, frames: 3, spare: 9 },
     Wait { until_stop: 3, frames: 13, spare: 17 },
   ]
-  expect longest_gap(waits) == Bow { after: 2, frames: 9 }
+  expect longest_gap(waits) == Gap { after: 2, frames: 9 }
 }
 
 test "with one plate, the gap is as long as it lasts" {
   stage = row([(0, 12, 1)])
-  expect longest_gap(of(stage, schedule(stage, [0]))) == Bow { after: 0, frames: 12 }
+  expect longest_gap(of(stage, schedule(stage, [0]))) == Gap { after: 0, frames: 12 }
 }
 
 test "she's late just when a plate falls, and no pause is longer than the gap" (sample: Sample) {
@@ -35,5 +35,5 @@ test "she's late just when a plate falls, and no pause is longer than the gap" (
 
 test "of two equally long gaps, the earlier is chosen" {
   stage = row([(-3, 30, 1), (0, 12, 1), (1, 30, 1), (-1, 30, 1)])
-  expect longest_gap(of(stage, schedule(stage, [0, 1, 2, 1, 3, 1]))) == Bow { after: 1, frames: 9 }
+  expect longest_gap(of(stage, schedule(stage, [0, 1, 2, 1, 3, 1]))) == Gap { after: 1, frames: 9 }
 }
