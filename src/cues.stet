@@ -62,7 +62,7 @@ fn stop_table(show: Show) -> Text {
   for stop in show.round.stops {
     name = show.stage.plates[stop.plate].name
     bow = if stop.bow == 0 { "" } else { "{stop.bow}" }
-    rows.push([seconds(stop.start), "{stop.start}", name, "{stop.spin}", bow, "{stop.run}"])
+    rows.push([seconds(stop.start), "{stop.start}", name, "{stop.hold}", bow, "{stop.run}"])
   }
 
   unicode.format_table(rows, [:right, :right, :left, :right, :right, :right])
@@ -129,8 +129,8 @@ fn opening_table(opened: Opening) -> Text {
   var rows: List<List<Text>> = [["seconds", "frame", "plate", "launch", "spin", "run"]]
   for i, stop in opened.path.stops {
     name = opened.show.stage.plates[stop.plate].name
-    launch = if opened.is_launch(i) { "{stop.spin}" } else { "" }
-    spin = if opened.is_launch(i) { "" } else { "{stop.spin}" }
+    launch = if opened.is_launch(i) { "{stop.hold}" } else { "" }
+    spin = if opened.is_launch(i) { "" } else { "{stop.hold}" }
     rows.push([seconds(stop.start), "{stop.start}", name, launch, spin, "{stop.run}"])
   }
 

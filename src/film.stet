@@ -23,9 +23,9 @@ spec fn is_on_cue(still: Still, round: Round, frame: Int) -> Bool {
   stop = round.stops.get(still.stop) else return false
   began = (if frame < round.frames { frame } else { frame - round.frames }) - still.elapsed
   match still.doing {
-    :spinning => began == stop.start and still.length == stop.spin
-    :bowing => began == stop.start + stop.spin and still.length == stop.bow
-    :running => began == stop.start + stop.spin + stop.bow and still.length == stop.run
+    :spinning => began == stop.start and still.length == stop.hold
+    :bowing => began == stop.start + stop.hold and still.length == stop.bow
+    :running => began == stop.start + stop.hold + stop.bow and still.length == stop.run
     :aghast => false
   }
 }
@@ -47,12 +47,12 @@ fn first_stills(round: Round, count: Int, is_opening: Bool = false) -> List<Stil
     for index, stop in round.stops {
       invariant stills.size == lap + (round.stops.get(index)?.start else round.frames)
 
-      actions = [(Doing.spinning, stop.spin), (Doing.bowing, stop.bow), (Doing.running, stop.run)]
+      actions = [(Doing.spinning, stop.hold), (Doing.bowing, stop.bow), (Doing.running, stop.run)]
       for done, (doing, length) in actions {
         invariant stills.size
           == lap
             + stop.start
-            + (if done > 0 { stop.spin } else { 0 })
+            + (if done > 0 { stop.hold } else { 0 })
             + (if done > 1 { stop.bow } else { 0 })
             + (if done > 2 { stop.run } else { 0 })
 

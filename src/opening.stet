@@ -1,13 +1,13 @@
 // Judges an opening: either it hands every plate over to the round, or some plate is the first to
 // fall. As with a round, the search only proposes routes, and only `judge` can make an Opening.
-import ./round { Round, is_timed_opening, next_index, schedule_opening }
+import ./round { Round, Timeline, is_timed_opening, next_index, schedule_opening }
 import ./show { Fall, Show, is_kept_up, runs_out }
 
 // `path` goes from bare poles until she takes hold at the stop of the show's round with the index
 // `joins`. A fall's frame counts from the start of the path, and may be after the join.
 pub type Opening {
   pub readonly show: Show,
-  pub readonly path: Round,
+  pub readonly path: Timeline,
   pub readonly joins: Size,
   pub readonly fall: Fall?,
 }
@@ -48,7 +48,7 @@ spec fn after_join(round: Round, joins: Int, stop: Int) -> Int {
 
 // Whether, during this frame, a plate is yet to be launched, or is kept up by the opening, or has
 // been taken over by the round.
-spec fn is_safe(show: Show, path: Round, joins: Int, plate: Int, frame: Int) -> Bool {
+spec fn is_safe(show: Show, path: Timeline, joins: Int, plate: Int, frame: Int) -> Bool {
   lasts = show.stage.plates.get(plate)?.lasts else return false
   (every stop in path.stops {
     if stop.plate == plate { frame < stop.start }
@@ -84,7 +84,7 @@ pub fn first_hold(round: Round, joins: Size, plate: Size) -> Int {
 }
 
 // Returns the frame at which a plate falls, if it does so before the round takes it over.
-fn falls_at(show: Show, path: Round, joins: Size, plate: Size) -> Int? {
+fn falls_at(show: Show, path: Timeline, joins: Size, plate: Size) -> Int? {
   require joins < show.round.stops.size, plate < show.stage.plates.size
   claim any stop in path.stops { stop.plate == plate }
   claim every frame in 0..(result else (path.frames + show.round.frames)) {
@@ -160,7 +160,7 @@ pub fn Opening.totals(self) -> Totals {
       == (@path.stops.get(i)?.start else @path.frames)
 
     totals.running += stop.run
-    if @is_launch(i) { totals.launching += stop.spin } else { totals.spinning += stop.spin }
+    if @is_launch(i) { totals.launching += stop.hold } else { totals.spinning += stop.hold }
   }
 
   totals

@@ -4,7 +4,7 @@ import ./search
 
 test "her first visit is the launch, and the frames end as she joins" {
   opened = judge(pair(9).show, [0, 1, 0], 1)
-  expect opened.path.stops.map(stop => stop.spin) == [9, 5, 2] and opened.path.frames == 25
+  expect opened.path.stops.map(stop => stop.hold) == [9, 5, 2] and opened.path.frames == 25
   expect opened.totals() == Totals { running: 9, launching: 14, spinning: 2 }
 }
 

@@ -23,7 +23,7 @@ fn track(screen: Screen, act: Act) -> List<Pixel> {
   var points = List<Pixel>()
   for i, stop in stops {
     (from, to) = (beside(screen, stop.plate), beside(screen, stops[(i + 1) % stops.size].plate))
-    points.grow_by(stop.spin + stop.bow, from)
+    points.grow_by(stop.hold + stop.bow, from)
     for frame in 0..stop.run {
       share = F64(frame) / F64(stop.run)
       points.push(Pixel {

@@ -2,32 +2,38 @@
 // keep the plates up.
 import ./stage { Stage, can_run }
 
-// She takes hold of a plate's pole at `start`, spins it, bows, and then runs to the next stop.
-pub data Stop { plate: Size, start: Int, spin: Int, bow: Int, run: Int }
-  where start >= 0, spin >= 1, bow >= 0, run >= 0
+// She takes hold of a plate's pole at `start`, lets go after `hold` frames, bows, and then runs to
+// the next stop. A hold is a spin, except on an opening's first visit to a plate, when it's the
+// launch.
+pub data Stop { plate: Size, start: Int, hold: Int, bow: Int, run: Int }
+  where start >= 0, hold >= 1, bow >= 0, run >= 0
 
-pub inline fn Stop.lets_go(self) -> Int { @start + @spin }
-pub inline fn Stop.sets_off(self) -> Int { @start + @spin + @bow }
-pub inline fn Stop.end(self) -> Int { @start + @spin + @bow + @run }
+pub inline fn Stop.lets_go(self) -> Int { @start + @hold }
+pub inline fn Stop.sets_off(self) -> Int { @start + @hold + @bow }
+pub inline fn Stop.end(self) -> Int { @start + @hold + @bow + @run }
 
 // The bow that she takes: a pause of `frames` after the spin at the stop with the index `after`.
 pub data Bow { after: Size, frames: Size }
 
 pub const no_bow = Bow { after: 0, frames: 0 }
 
-pub type Round { pub readonly stops: List<Stop>, pub readonly frames: Int }
-  // Each stop begins as the one before it ends, and the last one ends at the seam.
+// Stops that follow straight on from one another, from frame 0 until `frames`.
+pub type Timeline { pub readonly stops: List<Stop>, pub readonly frames: Int }
+  // Each stop begins as the one before it ends, and the last one ends as the timeline does.
   claim @stops.size >= 1 and @stops[0].start == 0 and @stops[@stops.size - 1].end() == @frames
   claim every i in 1..@stops.size { @stops[i].start == @stops[i - 1].end() }
   // Travel, spinning and bows add up to the exact frame count.
-  claim @frames == @stops.sum(stop => stop.run + stop.spin + stop.bow)
+  claim @frames == @stops.sum(stop => stop.run + stop.hold + stop.bow)
   claim every stop in @stops { stop.end() <= @frames }
   claim every i in 0..@stops.size {
     every j in i..@stops.size { @stops[i].start <= @stops[j].start }
   }
 
 // Returns the plate at each stop.
-pub fn Round.route(self) -> List<Size> { @stops.map(stop => stop.plate) }
+pub fn Timeline.route(self) -> List<Size> { @stops.map(stop => stop.plate) }
+
+// A timeline that's one lap: its last run goes back to its first stop, across the seam.
+pub type Round = Timeline
 
 // Returns the index that follows `index` in a loop of `count` stops.
 pub fn next_index(index: Size, count: Size) -> Size {
@@ -43,7 +49,7 @@ pub spec fn is_performable(round: Round, stage: Stage) -> Bool {
   (every stop in stops { stop.plate < stage.plates.size }) and every i in 0..stops.size {
     here = stage.plates[stops[i].plate]
     next = stage.plates[stops[if i + 1 == stops.size { 0 } else { i + 1 }].plate]
-    stops[i].spin == here.spin and can_run(here.spot, next.spot, stage.speed, stops[i].run)
+    stops[i].hold == here.spin and can_run(here.spot, next.spot, stage.speed, stops[i].run)
   }
 }
 
@@ -80,14 +86,14 @@ pub fn schedule(stage: Stage, route: [Size], bow: Bow = no_bow) -> Round {
     invariant if i == 0 { clock == 0 } else { stops[0].start == 0 and stops[i - 1].end() == clock }
     invariant every k in 0..i {
       stops[k].plate == route[k]
-        and stops[k].spin == stage.plates[route[k]].spin
+        and stops[k].hold == stage.plates[route[k]].spin
         and stops[k].run == stage.run(route[k], route[next_index(k, route.size)])
     }
 
     stop = Stop {
       plate,
       start: clock,
-      spin: stage.plates[plate].spin,
+      hold: stage.plates[plate].spin,
       bow: if i == bow.after { bow.frames } else { 0 },
       run: stage.run(plate, route[next_index(i, route.size)]),
     }
@@ -100,7 +106,7 @@ pub fn schedule(stage: Stage, route: [Size], bow: Bow = no_bow) -> Round {
 }
 
 // Whether these stops start from bare poles, and end as she gets to the plate `joining`. A stop's
-// `spin` is the launch on her first visit to its plate. She runs as quickly as she can, and no
+// `hold` is the launch on her first visit to its plate. She runs as quickly as she can, and no
 // faster.
 pub spec fn is_timed_opening(stops: [Stop], stage: Stage, joining: Size) -> Bool {
   joining < stage.plates.size
@@ -109,7 +115,7 @@ pub spec fn is_timed_opening(stops: [Stop], stage: Stage, joining: Size) -> Bool
       here = stage.plates[stop.plate]
       next = stage.plates[if i + 1 == stops.size { joining } else { stops[i + 1].plate }]
       is_spinning = any earlier in 0..i { stops[earlier].plate == stop.plate }
-      stop.spin == (if is_spinning { here.spin } else { here.launch })
+      stop.hold == (if is_spinning { here.spin } else { here.launch })
         and stop.bow == 0
         and can_run(here.spot, next.spot, stage.speed, stop.run)
         and not can_run(here.spot, next.spot, stage.speed, stop.run - 1)
@@ -117,7 +123,7 @@ pub spec fn is_timed_opening(stops: [Stop], stage: Stage, joining: Size) -> Bool
 }
 
 // Times a route that starts from bare poles. Its last run goes to the plate `joining`.
-pub fn schedule_opening(stage: Stage, route: [Size], joining: Size) -> Round {
+pub fn schedule_opening(stage: Stage, route: [Size], joining: Size) -> Timeline {
   require route.size >= 1, joining < stage.plates.size
   require every plate in route { plate < stage.plates.size }
   claim result.stops.size == route.size and every i, stop in result.stops { stop.plate == route[i] }
@@ -130,14 +136,14 @@ pub fn schedule_opening(stage: Stage, route: [Size], joining: Size) -> Round {
       times = stage.plates[route[k]]
       stops[k].plate == route[k]
         and stops[k].bow == 0
-        and stops[k].spin == (if route[..k].has(route[k]) { times.spin } else { times.launch })
+        and stops[k].hold == (if route[..k].has(route[k]) { times.spin } else { times.launch })
         and stops[k].run == stage.run(route[k], route.get(k + 1) else joining)
     }
 
     stop = Stop {
       plate,
       start: clock,
-      spin: if route[..i].has(plate) {
+      hold: if route[..i].has(plate) {
         stage.plates[plate].spin
       } else {
         stage.plates[plate].launch
@@ -150,18 +156,18 @@ pub fn schedule_opening(stage: Stage, route: [Size], joining: Size) -> Round {
     stops.push(stop)
   }
 
-  Round { stops, frames: clock }
+  Timeline { stops, frames: clock }
 }
 
 // The frames of a round, by how she spends them.
 pub data Totals { running: Int, spinning: Int, bowing: Int }
 
-pub fn Round.totals(self) -> Totals {
+pub fn Timeline.totals(self) -> Totals {
   claim result.running + result.spinning + result.bowing == @frames
 
   Totals {
     running: @stops.sum(stop => stop.run),
-    spinning: @stops.sum(stop => stop.spin),
+    spinning: @stops.sum(stop => stop.hold),
     bowing: @stops.sum(stop => stop.bow),
   }
 }

@@ -3,9 +3,9 @@ import ./samples { Sample, row }
 test "times each stop, and the run home across the seam" {
   round = schedule(row([(0, 9, 2), (3, 9, 1), (7, 9, 5)]), [0, 1, 2], Bow { after: 1, frames: 6 })
   expect round.stops == [
-    Stop { plate: 0, start: 0, spin: 2, bow: 0, run: 3 },
-    Stop { plate: 1, start: 5, spin: 1, bow: 6, run: 4 },
-    Stop { plate: 2, start: 16, spin: 5, bow: 0, run: 7 },
+    Stop { plate: 0, start: 0, hold: 2, bow: 0, run: 3 },
+    Stop { plate: 1, start: 5, hold: 1, bow: 6, run: 4 },
+    Stop { plate: 2, start: 16, hold: 5, bow: 0, run: 7 },
   ]
   expect round.frames == 28
   expect round.totals() == Totals { running: 14, spinning: 8, bowing: 6 }

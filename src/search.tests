@@ -116,7 +116,7 @@ test "a tempo gets the model's nearest bow that fits, or else leaves the lap as 
 }
 
 fn Act.spins_and_runs(self) -> List<(Int, Int)> {
-  @show.round.stops.map(stop => (stop.spin, stop.run))
+  @show.round.stops.map(stop => (stop.hold, stop.run))
 }
 
 test "a tempo changes no route, spin, run or gap, and nothing in a failed attempt" (

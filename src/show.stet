@@ -1,7 +1,7 @@
 // Judges a round: either it keeps every plate up forever, or some plate is the first to fall. The
 // search only proposes routes. What's printed and drawn is a Show, and only `judge` can make one.
 import ./frames { Frames }
-import ./round { Round, Stop, is_performable }
+import ./round { Round, Stop, Timeline, is_performable }
 import ./stage { Stage }
 
 // `frame` counts from a start at which every plate was freshly spun. It may be in the second lap.
@@ -14,10 +14,10 @@ pub type Show { pub readonly stage: Stage, pub readonly round: Round, pub readon
   // The plate that's said to fall does, and none falls before it.
   claim if @fall is some(fall) { is_first_fall(@stage, @round, fall) }
 
-// Whether a stop of this lap has the plate in her hand, or still spinning, during this frame.
+// Whether one of these stops has the plate in her hand, or still spinning, during this frame.
 pub spec fn is_kept_up(stops: [Stop], plate: Int, lasts: Int, frame: Int) -> Bool {
   any stop in stops {
-    stop.plate == plate and stop.start <= frame < stop.start + stop.spin + lasts
+    stop.plate == plate and stop.start <= frame < stop.start + stop.hold + lasts
   }
 }
 
@@ -47,17 +47,17 @@ spec fn is_first_fall(stage: Stage, round: Round, fall: Fall) -> Bool {
     }
 }
 
-// Returns the frame at which a plate runs out, if it starts a lap with `left` frames in hand and no
-// lap follows.
-pub fn runs_out(round: Round, plate: Size, lasts: Frames, left: Int) -> Int {
+// Returns the frame at which a plate runs out, if it starts a timeline with `left` frames in hand
+// and nothing follows.
+pub fn runs_out(timeline: Timeline, plate: Size, lasts: Frames, left: Int) -> Int {
   claim result >= left
-  claim every frame in left..result { is_kept_up(round.stops, plate, lasts, frame) }
-  claim every stop in round.stops {
-    if stop.plate == plate and stop.start <= result { stop.start + stop.spin + lasts <= result }
+  claim every frame in left..result { is_kept_up(timeline.stops, plate, lasts, frame) }
+  claim every stop in timeline.stops {
+    if stop.plate == plate and stop.start <= result { stop.start + stop.hold + lasts <= result }
   }
 
   var until = left
-  for stop in round.stops {
+  for stop in timeline.stops {
     if stop.plate != plate { continue }
     if stop.start > until { break }
     until = max(until, stop.lets_go() + lasts)

@@ -29,7 +29,7 @@ pub spec fn is_next_visit(stops: [Stop], from: Int, until: Int) -> Bool {
 pub spec fn frames_between(round: Round, from: Int, until: Int) -> Int {
   if not (0 <= from < round.stops.size and 0 <= until < round.stops.size) { return 0 }
   seam = if from < until { 0 } else { round.frames }
-  seam + round.stops[until].start - round.stops[from].start - round.stops[from].spin
+  seam + round.stops[until].start - round.stops[from].start - round.stops[from].hold
 }
 
 pub spec fn are_waits_of(waits: [Wait], stage: Stage, round: Round) -> Bool {

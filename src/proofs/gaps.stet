@@ -87,7 +87,7 @@ pub proof fn no_wait_is_too_long(stage: Stage, round: Round, from: Int, until: I
   lasts = stage.plates[plate].lasts
 
   // If she came later, nothing would keep the plate up in the frame at which it runs out.
-  out = round.stops[from].start + round.stops[from].spin + lasts
+  out = round.stops[from].start + round.stops[from].hold + lasts
   if frames_between(round, from, until) > lasts {
     frame = if out < round.frames { out } else { out - round.frames }
 
