@@ -3,14 +3,13 @@ import ./picture
 import ./round { Bow, schedule }
 import ./samples { Life, Sample, trio }
 import ./search
-import ./show
 import ./viewer { Screen }
 import ./viewing { viewings }
 
 // She bows for 5 frames, and gets back to the first plate just in time.
-fn close_call() -> Film {
+fn close_call() -> Show {
   stage = samples.row([(0, 10, 2), (2, 30, 1)])
-  Film(show.judge(stage, schedule(stage, [0, 1], Bow { after: 0, frames: 5 })))
+  show.judge(stage, schedule(stage, [0, 1], Bow { after: 0, frames: 5 }))
 }
 
 test "marks the gap, and only the close calls" {
@@ -22,7 +21,8 @@ test "marks the gap, and only the close calls" {
 }
 
 test "a row rises as she spins its plate, and falls to nothing as it fades" {
-  expect outline(close_call(), close_call().fades(0))
+  film = Film.of_round(close_call())
+  expect outline(film, film.fades(0))
     == "M130 0L130 0L246.7 -22L538.3 -11L655 -6.6L713.3 -4.4L830 0V0Z"
 }
 

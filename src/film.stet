@@ -4,49 +4,71 @@
 import math { tau }
 import ./frames
 import ./opening { Opening }
-import ./round { Round, next_index }
+import ./round { Round, Timeline }
 import ./show { Fall, Show }
+import ./stage { Stage }
 
+// A launch looks just like a spin.
 pub type Doing = spinning | bowing | running | aghast
 
 // One frame of her time. It's the one after `elapsed` others, in an action that takes `length`.
-// `stop` is an index into the round, or into the opening's path if `is_opening`. A launch counts as
-// spinning.
-pub data Still { stop: Size, doing: Doing, elapsed: Int, length: Int, is_opening: Bool = false }
+// She's at the pole of `plate`, or on her way from there to that of `next_plate`.
+pub data Still { plate: Size, next_plate: Size, doing: Doing, elapsed: Int, length: Int }
   where 0 <= elapsed < length
+
+pub fn Still.is_holding(self, plate: Size) -> Bool { @doing is :spinning and @plate == plate }
 
 // How long the picture dwells on a fallen plate before it starts again.
 pub const aftermath = 3 * frames.per_second
 
-// Whether this still is what the round has her doing at a frame of its first lap or its second.
-spec fn is_on_cue(still: Still, round: Round, frame: Int) -> Bool {
-  stop = round.stops.get(still.stop) else return false
-  began = (if frame < round.frames { frame } else { frame - round.frames }) - still.elapsed
-  match still.doing {
-    :spinning => began == stop.start and still.length == stop.hold
-    :bowing => began == stop.start + stop.hold and still.length == stop.bow
-    :running => began == stop.start + stop.hold + stop.bow and still.length == stop.run
-    :aghast => false
+// Whether this still is what a timeline has her doing at a frame of its first run through or its
+// second. Its last run goes to the plate `ends_at`.
+spec fn is_on_cue(still: Still, timeline: Timeline, ends_at: Size, frame: Int) -> Bool {
+  began = (if frame < timeline.frames { frame } else { frame - timeline.frames }) - still.elapsed
+  any i, stop in timeline.stops {
+    still.plate == stop.plate
+      and still.next_plate
+        == (if i + 1 == timeline.stops.size { ends_at } else { timeline.stops[i + 1].plate })
+      and match still.doing {
+        :spinning => began == stop.start and still.length == stop.hold
+        :bowing => began == stop.start + stop.hold and still.length == stop.bow
+        :running => began == stop.start + stop.hold + stop.bow and still.length == stop.run
+        :aghast => false
+      }
   }
 }
 
-// Returns the first frames of the round, which repeats if need be. It stops partway through an
-// action, since a hopeless run across a huge stage may take weeks.
-fn first_stills(round: Round, count: Int, is_opening: Bool = false) -> List<Still> {
-  proved require 0 <= count < 2 * round.frames
-  claim result.size == count
-  claim every frame, still in result {
-    is_on_cue(still, round, frame) and still.is_opening == is_opening
+spec fn is_on_round_cue(still: Still, round: Round, frame: Int) -> Bool {
+  is_on_cue(still, round, round.stops[0].plate, frame)
+}
+
+// Whether this still is what she's doing at a frame of an opening, or of the laps that follow it.
+spec fn is_on_opening_cue(still: Still, opened: Opening, frame: Int) -> Bool {
+  round = opened.show.round
+  joining = round.stops.get(opened.joins) else return false
+  if frame < opened.path.frames {
+    is_on_cue(still, opened.path, joining.plate, frame)
+  } else {
+    is_on_round_cue(still, round, (joining.start + frame - opened.path.frames) % round.frames)
   }
+}
+
+// Returns the first frames of a timeline, which repeats if need be. It stops partway through an
+// action, since a hopeless run across a huge stage may take weeks.
+fn first_stills(timeline: Timeline, ends_at: Size, count: Int) -> List<Still> {
+  proved require 0 <= count < 2 * timeline.frames
+  claim result.size == count
+  claim every frame, still in result { is_on_cue(still, timeline, ends_at, frame) }
 
   var stills = List<Still>()
   loop {
-    invariant stills.size <= count and (stills.size == 0 or stills.size == round.frames)
+    invariant stills.size <= count and (stills.size == 0 or stills.size == timeline.frames)
 
     spec lap = stills.size
-    for index, stop in round.stops {
-      invariant stills.size == lap + (round.stops.get(index)?.start else round.frames)
+    for index, stop in timeline.stops {
+      invariant stills.size == lap + (timeline.stops.get(index)?.start else timeline.frames)
 
+      next_plate = timeline.stops.get(index + 1)?.plate else ends_at
       actions = [(Doing.spinning, stop.hold), (Doing.bowing, stop.bow), (Doing.running, stop.run)]
       for done, (doing, length) in actions {
         invariant stills.size
@@ -61,132 +83,132 @@ fn first_stills(round: Round, count: Int, is_opening: Bool = false) -> List<Stil
           invariant stills.size <= count and stills.size == began + elapsed
 
           if stills.size == count { return stills }
-          stills.push(Still { stop: index, doing, elapsed, length, is_opening })
+          stills.push(Still { plate: stop.plate, next_plate, doing, elapsed, length })
         }
       }
     }
   }
 }
 
-// Whether this still is what she's doing at a frame of an opening, or of the laps that follow it.
-spec fn is_on_opening_cue(still: Still, opened: Opening, frame: Int) -> Bool {
-  round = opened.show.round
-  joining = round.stops.get(opened.joins) else return false
-  if frame < opened.path.frames {
-    still.is_opening and is_on_cue(still, opened.path, frame)
-  } else {
-    not still.is_opening
-      and is_on_cue(still, round, (joining.start + frame - opened.path.frames) % round.frames)
-  }
-}
-
-// A loop is one lap. After an opening it's two, since the plates come to the first one fresher or
-// more tired than to the rest. A failed attempt runs until its plate falls, and then dwells on
-// that.
+// All that's needed to animate the stage. It doesn't record whether it came from a round or an
+// opening, so whatever takes a Film works on any.
 pub type Film {
-  pub readonly show: Show,
-  pub readonly opened: Opening?,
-  pub readonly fall: Fall?,
-  pub readonly lead_in: Size,  // the frames that play only once
+  pub readonly stage: Stage,
   pub readonly stills: List<Still>,
+  pub readonly lead_in: Size,  // the frames that play only once
+  pub readonly fall: Fall?,    // the one that this film ends with
+  first_waits: List<Int?>,     // how long each plate has waited at frame 0, or none on a bare pole
 }
-  claim @fall == if @opened is some(opened) { opened.fall } else { @show.fall }
-  claim @lead_in
-    == if @opened is some(opened) and @fall is none {
-      opened.path.frames + @show.round.frames
-    } else {
-      0
-    }
-  // The part of a loop's film that repeats has just the round's frames.
-  claim @stills.size
-    == if @fall is some(fall) { fall.frame + aftermath } else { @lead_in + @show.round.frames }
-  // Until any fall, each frame has her doing what the opening or the round says.
-  claim if @opened is some(opened) { identical(opened.show, @show) }
-  claim every frame, still in @stills {
-    if @fall is some(fall) and frame >= fall.frame {
-      still.doing is :aghast
-    } else if @opened is some(opened) {
-      is_on_opening_cue(still, opened, frame)
-    } else {
-      not still.is_opening and is_on_cue(still, @show.round, frame)
+  // A film runs until any fall, and then dwells on that.
+  claim if @fall is some(fall) {
+    @lead_in == 0 and @stills.size == fall.frame + aftermath and every frame, still in @stills {
+      if frame >= fall.frame { still.doing is :aghast }
     }
   }
 
-fn add_aftermath(edit stills: List<Still>) {
-  stop = stills.last()?.stop else 0
-  is_opening = stills.last()?.is_opening else false
+// She stays where the fall finds her, which is at `first_plate` if it comes in the first frame.
+fn add_aftermath(edit stills: List<Still>, first_plate: Size) {
+  plate = stills.last()?.plate else first_plate
   for elapsed in 0..aftermath {
-    stills.push(Still { stop, doing: :aghast, elapsed, length: aftermath, is_opening })
+    stills.push(Still { plate, next_plate: plate, doing: :aghast, elapsed, length: aftermath })
   }
 }
 
-pub fn Film.new(take show: Show) -> Film {
-  claim identical(result.show, old show) and result.opened is none
-
-  fall = show.fall
-  var stills = first_stills(show.round, fall?.frame else show.round.frames)
-  if fall is not none { add_aftermath(edit stills) }
-  Film { show, opened: none, fall, lead_in: 0, stills }
+// Returns how long a plate has waited as one lap ends and the next begins.
+fn wait_at_seam(round: Round, plate: Size) -> Int {
+  last =
+    round.stops.last_where(stop => stop.plate == plate) else panic("each lap visits each plate")
+  round.frames - last.lets_go()
 }
 
-pub fn Film.from_bare_poles(opened: Opening) -> Film {
-  claim result.opened is some(filmed) and identical(filmed, opened)
+// Films one lap of a loop, or a failed attempt.
+pub fn Film.of_round(show: Show) -> Film {
+  claim identical(result.stage, show.stage) and result.fall == show.fall
 
-  (round, join_frame) = (opened.show.round, opened.path.frames)
+  // A loop's film has just the round's frames, and they all repeat.
+  claim if show.fall is none {
+    result.lead_in == 0 and result.stills.size == show.round.frames
+  }
+
+  // Until any fall, each frame has her doing what the round says.
+  claim every frame, still in result.stills {
+    if frame < (show.fall?.frame else result.stills.size) {
+      is_on_round_cue(still, show.round, frame)
+    }
+  }
+
+  (round, first_plate) = (show.round, show.round.stops[0].plate)
+  var stills = first_stills(round, first_plate, show.fall?.frame else round.frames)
+  if show.fall is not none { add_aftermath(edit stills, first_plate) }
+
+  // A loop has no beginning, while a failed attempt starts with every plate freshly spun.
+  first_waits = List.filled_by(show.stage.plates.size, plate => {
+    some(if show.fall is none { wait_at_seam(round, Size(plate)) } else { 0 })
+  })
+
+  Film { stage: show.stage, stills, lead_in: 0, fall: show.fall, first_waits }
+}
+
+// Films an opening from bare poles, until it drops a plate or has led into two laps. It takes two,
+// since the plates come to the first one fresher or more tired than to the rest.
+pub fn Film.of_opening(opened: Opening) -> Film {
+  claim identical(result.stage, opened.show.stage) and result.fall == opened.fall
+
+  // The opening and a lap play once, and the part that repeats has just the round's frames.
+  claim if opened.fall is none {
+    result.lead_in == opened.path.frames + opened.show.round.frames
+      and result.stills.size == result.lead_in + opened.show.round.frames
+  }
+
+  // Until any fall, each frame has her doing what the opening or the round says.
+  claim every frame, still in result.stills {
+    if frame < (opened.fall?.frame else result.stills.size) {
+      is_on_opening_cue(still, opened, frame)
+    }
+  }
+
+  (stage, round, join_frame) = (opened.show.stage, opened.show.round, opened.path.frames)
+  joining = round.stops[opened.joins]
   count = opened.fall?.frame else (join_frame + 2 * round.frames)
-  var stills = first_stills(opened.path, min(count, join_frame), is_opening: true)
-  lap = first_stills(round, round.frames)
+  var stills = first_stills(opened.path, joining.plate, min(count, join_frame))
+  lap = first_stills(round, round.stops[0].plate, round.frames)
   while stills.size < count {
-    stills.push(lap[(round.stops[opened.joins].start + stills.size - join_frame) % round.frames])
+    stills.push(lap[(joining.start + stills.size - join_frame) % round.frames])
   }
 
-  if opened.fall is not none { add_aftermath(edit stills) }
+  if opened.fall is not none { add_aftermath(edit stills, opened.path.stops[0].plate) }
   lead_in = if opened.fall is none { Size(join_frame + round.frames) } else { 0 }
-  Film { show: opened.show, opened, fall: opened.fall, lead_in, stills }
+  Film {
+    stage,
+    stills,
+    lead_in,
+    fall: opened.fall,
+    first_waits: List.filled(stage.plates.size, none),
+  }
 }
 
 pub fn Film.length(self) -> Size { @stills.size }
 
-// Returns the plate at a still's stop.
-pub fn Film.plate_at(self, still: Still) -> Size {
-  if still.is_opening and @opened is some(opened) { return opened.path.stops[still.stop].plate }
-  @show.round.stops[still.stop].plate
-}
-
-// Returns the plate that she runs to from a still's stop.
-pub fn Film.plate_after(self, still: Still) -> Size {
-  stops = @show.round.stops
-  if still.is_opening and @opened is some(opened) {
-    return opened.path.stops.get(still.stop + 1)?.plate else stops[opened.joins].plate
-  }
-
-  stops[next_index(still.stop, stops.size)].plate
-}
-
 // Returns how much of its time a plate has used: 0 when it's just been spun, and 1 as it falls.
 // It's 0 until the end of a launch, too.
 pub fn Film.fades(self, plate: Size) -> List<F64> {
-  lasts = @show.stage.plates[plate].lasts
+  lasts = F64(@stage.plates[plate].lasts)
+  var waited = @first_waits[plate]
 
-  // A loop has no beginning, so a first pass finds how faded the plate is at the seam.
-  passes = if @fall is none and @opened is none { 2 } else { 1 }
-  var is_launched = @opened is none
-  var fade = 0.0, waited = 0, fades = List<F64>()
-  for _ in 0..passes {
-    fades = [fade]
-    for still in @stills {
-      if still.doing is :spinning and @plate_at(still) == plate {
-        left = still.length - still.elapsed
-        fade *= F64(left - 1) / F64(left)
-        waited = 0
-        is_launched = true
-      } else if is_launched and still.doing is not :aghast {
-        waited += 1
-        fade = F64(waited) / F64(lasts)
-      }
-
-      fades.push(fade)
+  // A plate may last for no frames at all, so one that hasn't waited isn't divided by that.
+  var fade = if waited is some(wait) and wait > 0 { F64(wait) / lasts } else { 0.0 }
+  var fades: List<F64> = [fade]
+  for still in @stills {
+    if still.is_holding(plate) {
+      left = still.length - still.elapsed
+      fade *= F64(left - 1) / F64(left)
+      waited = 0
+    } else if waited is some(wait) and still.doing is not :aghast {
+      fade = F64(wait + 1) / lasts
+      waited = wait + 1
     }
+
+    fades.push(fade)
   }
 
   fades
@@ -196,12 +218,12 @@ pub fn Film.fades(self, plate: Size) -> List<F64> {
 const appearing = 12
 
 // Returns how far a plate has appeared: 0 on a bare pole, and 1 once it's there. Returns none if
-// the film has no launches.
+// it's there from the start.
 pub fn Film.presence(self, plate: Size) -> List<F64>? {
-  if @opened is none { return none }
+  if @first_waits[plate] is not none { return none }
 
-  launch = @stills.find_where(still => still.doing is :spinning and @plate_at(still) == plate)
-  length = F64(min(@show.stage.plates[plate].launch, appearing))
+  launch = @stills.find_where(still => still.is_holding(plate))
+  length = F64(min(@stage.plates[plate].launch, appearing))
   List.filled_by(@length() + 1, frame => {
     if launch is some(start) { (F64(frame - start) / length).clamp(0.0, 1.0) } else { 0.0 }
   })

@@ -4,7 +4,7 @@ import ./samples { Life, Sample, row }
 import ./stage { Stage }
 
 fn film_of(stage: Stage, route: [Size], bow: Bow = round.no_bow) -> Film {
-  Film(show.judge(stage, schedule(stage, route, bow)))
+  Film.of_round(show.judge(stage, schedule(stage, route, bow)))
 }
 
 test "a plate fades until she takes hold of it, and recovers as she spins it" {
@@ -30,11 +30,11 @@ test "a wobble grows in each frame that she leaves it, and meets itself at the s
     fades = film.fades(plate)
     seen = wobbles(fades)
     expect seen.size == film.length() + 1 and fades.all(fade => 0.0 <= fade <= 1.0)
-    for frame in 0..(film.show.fall?.frame else held.size) {
+    for frame in 0..(film.fall?.frame else held.size) {
       expect (seen[frame + 1].swing > seen[frame].swing) == (held[frame % held.size] != plate)
     }
 
-    if film.show.fall is none {
+    if film.fall is none {
       (first, last) = (seen[0], seen[held.size])
       expect film.length() == held.size and first.swing == last.swing
       expect first.turn == 0.0 and (last.turn.cos() - 1.0).abs() < 1e-9
@@ -48,7 +48,7 @@ test "a run that would take weeks is only filmed until a plate falls" {
 }
 
 test "an opening and the first lap play once, and each plate fades from the end of its launch" {
-  film = Film.from_bare_poles(opening.judge(samples.pair(14).show, [1, 0], 1))
+  film = Film.of_opening(opening.judge(samples.pair(14).show, [1, 0], 1))
   expect film.lead_in == 25 + 19 and film.length() == 25 + 2 * 19
   expect film.fades(0)[..23].all(fade => fade == 0.0) and film.fades(0)[23] == 1.0 / 17.0
 
@@ -62,14 +62,14 @@ test "from bare poles, each frame has the model's plate in her hand, and the mod
 ) {
   act = sample.tidy(limit)
   opened = sample.opening(act)
-  (stage, film) = (act.show.stage, Film.from_bare_poles(opened))
+  (stage, film) = (act.show.stage, Film.of_opening(opened))
   route = opened.path.route()
   held = model.whole_act(stage, route, act.show.round.stops, opened.joins)
   for plate in 0..stage.plates.size {
     (fades, waited) = (film.fades(plate), model.waited_since_launch(held, plate))
     for frame in 0..(film.fall?.frame else film.length()) {
       still = film.stills[frame]
-      expect (still.doing is :spinning and film.plate_at(still) == plate) == (held[frame] == plate)
+      expect (still.doing is :spinning and still.plate == plate) == (held[frame] == plate)
       if held[frame] == plate { continue }
 
       used = waited[frame + 1].map(wait => F64(wait) / F64(stage.plates[plate].lasts))

@@ -3,7 +3,10 @@ import markup
 import ./film { Still, Film }
 import ./frames
 import ./pose { Pose }
+import ./round { Round }
+import ./show { Show }
 import ./smil { Point, number }
+import ./stage { Stage }
 import ./view { Place, View }
 import ./waits { Gap }
 
@@ -11,8 +14,8 @@ import ./waits { Gap }
 pub data Stance { place: Place, facing: F64, pose: Pose }
 
 // She works each pole from its left, and just in front of it.
-fn place_at(film: Film, view: View, plate: Size) -> Place {
-  pole = view.place(film.show.stage.plates[plate].spot)
+fn place_at(stage: Stage, view: View, plate: Size) -> Place {
+  pole = view.place(stage.plates[plate].spot)
   Place { ..pole, point: Point { x: pole.point.x - 26.0 * pole.size, y: pole.point.y + 1.0 } }
 }
 
@@ -24,7 +27,7 @@ fn bow_facing(place: Place) -> F64 {
 fn mix(from: F64, to: F64, share: F64) -> F64 { from + (to - from) * share }
 
 fn stance(film: Film, view: View, still: Still, before: Stance?) -> Stance {
-  here = place_at(film, view, film.plate_at(still))
+  here = place_at(film.stage, view, still.plate)
   held = pose.during(still)
   match still.doing {
     :spinning => Stance { place: here, facing: 1.0, pose: held }
@@ -35,7 +38,7 @@ fn stance(film: Film, view: View, still: Still, before: Stance?) -> Stance {
       pose: held,
     }
     :running => {
-      next = place_at(film, view, film.plate_after(still))
+      next = place_at(film.stage, view, still.next_plate)
       share = F64(still.elapsed) / F64(still.length)
       point = Point {
         x: mix(here.point.x, next.point.x, share),
@@ -121,9 +124,9 @@ pub fn draw(all: [Stance], lead_in: Size) -> Html {
 }
 
 // Chalks her route on the floor.
-pub fn route(film: Film, view: View) -> Html {
-  corners = film.show.round.stops.map(stop => {
-    point = place_at(film, view, stop.plate).point
+pub fn route(show: Show, view: View) -> Html {
+  corners = show.round.stops.map(stop => {
+    point = place_at(show.stage, view, stop.plate).point
     "{number(point.x)} {number(point.y)}"
   })
 
@@ -133,11 +136,11 @@ pub fn route(film: Film, view: View) -> Html {
 }
 
 // Marks the place of the longest gap with a star, and says how long she bows there.
-pub fn bow_mark(film: Film, view: View, gap: Gap) -> Html {
+pub fn bow_mark(film: Film, round: Round, view: View, gap: Gap) -> Html {
   if gap.frames == 0 { return "" }
 
-  stop = film.show.round.stops[gap.after]
-  place = place_at(film, view, stop.plate)
+  stop = round.stops[gap.after]
+  place = place_at(film.stage, view, stop.plate)
   words = if stop.bow == 0 { "no bow" } else { "{frames.seconds(stop.bow)} s to bow" }
 
   // The words go on the side that she bows to. On the right, they have to clear the pole.

@@ -8,6 +8,7 @@ import ./performer
 import ./poles
 import ./rigging
 import ./search { Act }
+import ./show { Show }
 import ./smil
 import ./view { View }
 import ./waits { Gap }
@@ -18,7 +19,7 @@ const scenery: Html = embed "scenery.html"
 // paints, so there's a copy of the performer after each pole, which shows while she's at that
 // depth.
 fn cast(film: Film, view: View) -> List<Html> {
-  rigged = rigging.rig(film.show.stage, view)
+  rigged = rigging.rig(film.stage, view)
   places = rigged.map(pole => pole.place)
   var order = List.filled_by(places.size, plate => Size(plate))
   order.sort_by(plate => places[plate].point.y)
@@ -39,53 +40,67 @@ fn cast(film: Film, view: View) -> List<Html> {
   layers
 }
 
-fn title_of(film: Film) -> Str {
-  if film.fall is none { return "The Endless Round" }
-  if film.opened is none { "No route found" } else { "No opening found" }
-}
-
 fn caption(words: Str) -> Html {
   """
     <text x="480" y="59" font-size="15" fill="#ffe9e3" text-anchor="middle">{words}</text>
     """
 }
 
-// Says which plate falls, or else how the frames of what's playing add up.
-fn subtitle(film: Film) -> Html {
-  match (film.opened, film.fall) {
-    (none, none) => caption(cues.sum_line(film.show))
-    (none, some(fall)) => caption(cues.fall_line(film.show, fall))
-    (some(opened), some(fall)) => caption(cues.opening_fall_line(opened, fall))
-    (some(opened), none) => {
-      is_opening = film.stills.map(still => still.is_opening)
-      before = smil.shown(is_opening, caption(cues.opening_sum_line(opened)), film.lead_in)
-      after = smil.shown(
-        is_opening.map(is_so => not is_so),
-        caption(cues.sum_line(film.show)),
-        film.lead_in,
-      )
-      "{before}{after}"
-    }
+// What's playing on the stage, and its heading. The subtitle says which plate falls, or else how
+// the frames add up.
+data Scene { film: Film, title: Text, subtitle: Html }
+
+const loop_title = "The Endless Round"
+
+fn round_scene(show: Show) -> Scene {
+  film = Film.of_round(show)
+  if show.fall is some(fall) {
+    return Scene { film, title: "No route found", subtitle: caption(cues.fall_line(show, fall)) }
   }
+
+  Scene { film, title: loop_title, subtitle: caption(cues.sum_line(show)) }
+}
+
+fn opening_scene(opened: Opening) -> Scene {
+  film = Film.of_opening(opened)
+  if opened.fall is some(fall) {
+    subtitle = caption(cues.opening_fall_line(opened, fall))
+    return Scene { film, title: "No opening found", subtitle }
+  }
+
+  has_joined = List.filled_by(film.length(), frame => frame >= opened.path.frames)
+  is_opening = has_joined.map(has => not has)
+  before = smil.shown(is_opening, caption(cues.opening_sum_line(opened)), film.lead_in)
+  after = smil.shown(has_joined, caption(cues.sum_line(opened.show)), film.lead_in)
+  Scene { film, title: loop_title, subtitle: "{before}{after}" }
 }
 
 pub fn draw(act: Act, opened: Opening? = none) -> Text {
-  film = if opened is some(given) { Film.from_bare_poles(given) } else { Film(act.show) }
+  Scene { film, title, subtitle } = if opened is some(given) {
+    opening_scene(given)
+  } else {
+    round_scene(act.show)
+  }
+
   seen = View(act.show.stage)
   gap: Gap? = if act.verdict is :endless(longest) { longest } else { none }
-  star: Html = if gap is some(longest) { performer.bow_mark(film, seen, longest) } else { "" }
+  star: Html = if gap is some(longest) {
+    performer.bow_mark(film, act.show.round, seen, longest)
+  } else {
+    ""
+  }
+
   height = view.height + chart.height(act.show.stage.plates.size)
-  title = title_of(film)
   svg: Html = """
     <svg xmlns="http://www.w3.org/2000/svg" viewBox="0 0 {view.width} {height}" font-family="Georgia, serif">
     <title>{title}</title>
     {scenery}
     <text x="480" y="36" font-size="27" font-weight="bold" fill="#ffe29a" text-anchor="middle">{title}</text>
-    {subtitle(film)}
-    {performer.route(film, seen)}
+    {subtitle}
+    {performer.route(act.show, seen)}
     {star}
     {cast(film, seen)}
-    <g transform="translate(0 {view.height})">{chart.draw(film, gap)}</g>
+    <g transform="translate(0 {view.height})">{chart.draw(act.show, gap, opened)}</g>
     </svg>
 
     """

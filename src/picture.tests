@@ -59,9 +59,9 @@ test "a name is only ever text" {
 
 test "just one copy of the performer shows in each frame" (sample: Sample) {
   act = sample.planned()
-  length = Film(act.show).length()
+  length = Film.of_round(act.show).length()
   var copies = List.filled(length, 0)
-  for layer in cast(Film(act.show), View(act.show.stage)) {
+  for layer in cast(Film.of_round(act.show), View(act.show.stage)) {
     if not layer.text().contains("<use") { continue }
     tag = animations(layer.text())[0]
     times = attribute(tag, "keytimes").split(';').map(time => time.to_float() else panic("a time"))
@@ -89,7 +89,7 @@ test "a failed attempt says so, and breaks one plate after it falls" (sample: Sa
   expect_length(svg, fall.frame + 75)
   expect svg.contains(">No route found<") and svg.contains("P{fall.plate} falls at")
   rigged = rigging.rig(act.show.stage, View(act.show.stage))
-  pole = poles.draw(Film(act.show), fall.plate, rigged[fall.plate])
+  pole = poles.draw(Film.of_round(act.show), fall.plate, rigged[fall.plate])
   expect pole.text().contains("CRASH!")
 }
 

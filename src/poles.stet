@@ -105,6 +105,6 @@ pub fn draw(film: Film, plate: Size, pole: Pole) -> Html {
     <ellipse cy="2" rx="22" ry="6" fill="#000" opacity="0.25"/>
     {swaying}
     <path d="M-13 1Q0 7 13 1L3 -13H-3Z" fill="{color(plate)}"/>
-    {name_tag(film.show.stage.plates[plate].name, plate, pole)}
+    {name_tag(film.stage.plates[plate].name, plate, pole)}
     """)
 }

@@ -86,16 +86,18 @@ pub fn during(still: Still) -> Pose {
 }
 
 test "each action starts upright" {
-  expect during(Still { stop: 0, doing: each(film.Doing.all), elapsed: 0, length: 30 }) == Pose {}
+  first = Still { plate: 0, next_plate: 1, doing: each(film.Doing.all), elapsed: 0, length: 30 }
+  expect during(first) == Pose {}
 }
 
 test "each action of a loop is halfway back to upright in its last frame" {
-  last = Still { stop: 0, doing: :running, elapsed: 29, length: 30 }
+  last = Still { plate: 0, next_plate: 1, doing: :running, elapsed: 29, length: 30 }
   expect during(last) == running(last).eased(0.5)
   expect during(Still { ..last, doing: :spinning }) == spinning(last).eased(0.5)
   expect during(Still { ..last, doing: :bowing }) == bowing(last).eased(0.5)
 }
 
 test "she's bent low in the middle of a bow" {
-  expect during(Still { stop: 0, doing: :bowing, elapsed: 15, length: 30 }).lean > 60.0
+  middle = Still { plate: 0, next_plate: 1, doing: :bowing, elapsed: 15, length: 30 }
+  expect during(middle).lean > 60.0
 }
