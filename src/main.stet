@@ -1,12 +1,12 @@
 // The command: reads a stage, plans the act, and writes its picture and its cue sheet.
 import cli
-import file_details
 import io
 import system
 import ./cues
 import ./frames
 import ./opening { Opening }
 import ./opening_search
+import ./out_file
 import ./picture
 import ./search
 import ./stage { Stage }
@@ -28,54 +28,20 @@ type BowTime = Duration where 0s <= it <= 1h, "must be from 0s to 1h"
 
 Options is cli.Cli { stage as "STAGE", out as "-o --out" }
 
-type Failure { exit_code: u8, message: Text }
-
-fn bad_input(take message: Text) -> Failure { Failure { exit_code: 2, message } }
-fn lost_output(take message: Text) -> Failure { Failure { exit_code: 3, message } }
+type BadStage { message: Text }
 
 fn read_stage(file: cli.FileOrDash) -> Stage {
-  bytes = io.reader_or_stdin(file.path()).read_all() catch e { fail bad_input("{e}") }
-  text = bytes.utf8() else fail bad_input("{file.text()}: it isn't UTF-8 text")
-  stage_file.parse(text) catch mistake { fail bad_input("{file.text()}: {mistake.message()}") }
-}
-
-// These are the cases in which io.save_or_print prints.
-fn is_stdout(out: cli.File?) -> Bool { out?.text() is none | some("/dev/stdout" | "/dev/fd/1") }
-
-const streams: List<Text> = [
-  "/dev/stdout", "/dev/fd/1", "/proc/self/fd/1", "/dev/stderr", "/dev/fd/2", "/proc/self/fd/2",
-]
-
-// A standard stream, or a link to one, is never replaced, even if the shell sent it to a file.
-fn is_stream(out: cli.File) -> Bool {
-  if streams.has(out.text()) { return true }
-  if file_details.metadata(out.path(), false)?.kind != :link { return false }
-  streams.has(file_details.link_target(out.path()).utf8_lossy())
-}
-
-fn holds_stage(path: Path) -> Bool {
-  text = io.read(path).into_text() else return false
-  _ = stage_file.parse(text) catch _ { return false }
-  true
-}
-
-// Fails if --out would destroy anything but an earlier picture, or add a picture to a stage.
-fn spare_files(out: cli.File?) {
-  file = out else return
-  existing = io.stat(file.path()) else return
-  if existing.kind is not :file or existing.size == 0 { return }
-
-  if is_stream(file) {
-    if holds_stage(file.path()) { fail bad_input("--out would overwrite a stage") }
-  } else if io.open(file.path()).read_exact(0, 4) is not some(['<', 's', 'v', 'g']) {
-    fail bad_input("--out would overwrite {file.text()}, which isn't a picture")
+  bytes = io.reader_or_stdin(file.path()).read_all() catch e { fail BadStage { message: "{e}" } }
+  text = bytes.utf8() else fail BadStage { message: "{file.text()}: it isn't UTF-8 text" }
+  stage_file.parse(text) catch mistake {
+    fail BadStage { message: "{file.text()}: {mistake.message()}" }
   }
 }
 
 // The cue sheet goes to standard error if the picture needs standard output.
 fn write(act: search.Act, opened: Opening?, out: cli.File?) {
   // The file is looked at just before it's replaced, since the search may have taken minutes.
-  claim before io.save_or_print(_, _) { last spare_files(out) returned _ }
+  claim before io.save_or_print(_, _) { last out_file.check(out) returned _ }
 
   // It succeeds only if both the picture and the cue sheet were accepted.
   claim if succeeds {
@@ -84,10 +50,10 @@ fn write(act: search.Act, opened: Opening?, out: cli.File?) {
   }
 
   svg = picture.draw(act, opened)
-  spare_files(out)
+  out_file.check(out)
   io.save_or_print(out?.path(), add => add(svg))
   sheet = cues.sheet(act, opened)
-  if not is_stdout(out) {
+  if not out_file.is_printed(out) {
     io.write_stdout(sheet)
   } else if Stderr.write(sheet) is :failed(reason) {
     fail io.Error { path: "standard error", reason }
@@ -147,7 +113,7 @@ fn run(options: Options) -> u8 {
   stage = read_stage(options.stage)
 
   // This is checked again later, but nobody should wait for a search just to be refused.
-  spare_files(options.out) catch io.Error(e) { fail lost_output("{e}") }
+  out_file.check(options.out)
 
   bow_limit = options.bow.map(time => frames.within(time.ms()))
   chosen = search.Settings {
@@ -165,13 +131,22 @@ fn run(options: Options) -> u8 {
     none
   }
 
-  write(act, opened, options.out) catch io.Error(e) { fail lost_output("{e}") }
+  write(act, opened, options.out)
   if is_endless and opened?.fall is none { 0 } else { 1 }
+}
+
+fn report(exit_code: u8, message: Str) -> u8 {
+  io.report(exit_code, "plates: {system.unquoted_line(message)}")
 }
 
 fn main() -> u8 {
   options = cli.read<Options>("plates") catch e { return cli.report(e) }
-  run(options) catch failure {
-    io.report(failure.exit_code, "plates: {system.unquoted_line(failure.message)}")
+  run(options) catch e {
+    match e {
+      BadStage(bad) => report(2, bad.message)
+      out_file.Refusal(refusal) => report(2, refusal.message)
+      // A stage that can't be read is a BadStage, so this is lost output.
+      io.Error(lost) => report(3, "{lost}")
+    }
   }
 }
