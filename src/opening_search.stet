@@ -4,6 +4,9 @@
 // It extends the endings that it has by a stop at a time, and drops any that a quicker one beats.
 // On a large stage it also keeps only the most promising few, and then tries again with twice as
 // many.
+//
+// A search that's cut short can miss even an opening that just follows the round, so `plan` tries
+// those too. If nothing works, it gives the plain attempt, to show her a plate that falls.
 import random
 import ./opening { Opening }
 import ./search { Settings }
@@ -214,15 +217,15 @@ fn work_limit(stage: Stage, settings: Settings) -> Int {
   settings.opening_budget * settings.effort * max(stage.plates.size.pow(3) / 1_000_000, 1)
 }
 
-// Returns the best opening that the search comes to, or else the plain attempt.
-fn searched(show: Show, settings: Settings) -> Opening {
-  claim identical(result.show, show)
+// Returns the best opening that the search comes to. If `to_beat` drops no plate, it's the best so
+// far from the start, so no work is spent on anything longer.
+fn searched(show: Show, settings: Settings, to_beat: Opening) -> Opening? {
+  claim if result is some(found) { identical(found.show, show) and found.fall is none }
 
-  plain = opening.plain_attempt(show)
   var search = Search(show.stage), rng = random.new(settings.seed)
-  if plain.fall is none {
-    route = plain.path.route() + [show.round.stops[plain.joins].plate]
-    search.best = Ending { frames: plain.path.frames, route, joins: plain.joins }
+  if to_beat.fall is none {
+    route = to_beat.path.route() + [show.round.stops[to_beat.joins].plate]
+    search.best = Ending { frames: to_beat.path.frames, route, joins: to_beat.joins }
   }
 
   joins = List.filled_by(show.round.stops.size, stop => at_join(show, Size(stop)))
@@ -239,10 +242,32 @@ fn searched(show: Show, settings: Settings) -> Opening {
     if search.work - began < settings.opening_budget / 2 { width *= 2 }
   }
 
-  best = search.best else return plain
+  best = try search.best
   found = opening.judge(show, best.route[..best.route.size - 1], best.joins)
   if found.fall is not none { panic("the search misjudged its own opening") }
   found
+}
+
+// Returns the shortest opening that follows the round from one of its stops and drops no plate. Of
+// two as short, it's the one from the earlier stop.
+fn best_following(show: Show) -> Opening? {
+  claim if result is some(best) { identical(best.show, show) and best.fall is none }
+  claim every from in 0..show.round.stops.size {
+    followed = opening.following(show, from)
+    if followed.fall is none {
+      result is some(best) and best.path.frames <= followed.path.frames
+    }
+  }
+
+  var best: Opening? = none
+  for from in 0..show.round.stops.size {
+    followed = opening.following(show, from)
+    if followed.fall is not none { continue }
+    if best is some(known) and known.path.frames <= followed.path.frames { continue }
+    best = followed
+  }
+
+  best
 }
 
 // Returns the best opening that it finds for an endless show, or else the plain attempt.
@@ -257,13 +282,10 @@ pub fn plan(show: Show, settings: Settings = Settings {}) -> Opening {
     }
   }
 
-  // A search that's cut short can miss even these. On a tie, its own opening stands.
-  var best = searched(show, settings)
-  for from in 0..show.round.stops.size {
-    followed = opening.following(show, from)
-    if followed.fall is not none { continue }
-    if best.fall is not none or followed.path.frames < best.path.frames { best = followed }
-  }
+  plain = opening.plain_attempt(show)
+  following = best_following(show)
+  found = searched(show, settings, to_beat: plain) else return (following else plain)
 
-  best
+  // On a tie, the search's own opening stands, since it has broken ties as the rules say.
+  if following is some(other) and other.path.frames < found.path.frames { other } else { found }
 }
