@@ -17,6 +17,24 @@ import ./stage { Stage }
 // however long they last, since a quicker ending beats any that comes back to the same state.
 const exact_plates = 4
 
+// The numbers below are rules of thumb. No opening's safety depends on them, but they decide which
+// one a larger stage gets, so a change to any of them changes some answers.
+
+// In the strain, each plate is taken to have this many more average stops to spare than it does.
+// Otherwise one with next to nothing to spare would outweigh all the rest.
+const cushion_stops = 3.0
+
+// With too little caution a pass keeps only quick endings that lead nowhere, and with too much it
+// keeps slow ones. What suits a stage isn't known, so each pass draws its own from this range.
+const least_caution = 8.0
+const most_caution = 40.0
+
+// The search stops by its work and not by the clock, so that it gives the same answer every time.
+// These are about what a step costs, in looks at one plate. Each is sorted, which takes several
+// comparisons. A few are extended too, which builds several lists and looks one up in a map.
+const work_to_sort = 20
+const work_to_extend = 200
+
 // The last stops of an opening. The fields are compared in order, and less is better.
 data Ending {
   frames: Int,
@@ -47,8 +65,11 @@ fn at_join(show: Show, joins: Size) -> Position {
   }
 }
 
+// What she does to the plate at a stop.
+type Visit = launch | spin
+
 // A stop to put before the ending with the index `before`. A lower `price` is more promising.
-data Step { before: Size, plate: Size, is_launch: Bool, frames: Int, extra: Int, price: F64 }
+data Step { before: Size, plate: Size, visit: Visit, frames: Int, extra: Int, price: F64 }
 
 // What's remembered of a position, under its first plate and the plates that are due.
 data Seen { frames: Int, spares: List<Int> }
@@ -82,16 +103,16 @@ fn Search.spare_before(self, due: Due, stop_plate: Size, frames: Int) -> Int {
 
 // Returns how hard the plates that are still due will be to fit in before a step, or none if one is
 // already out of reach. A plate counts for more if it's slow to launch, or has little to spare.
-fn Search.strain(self, due: [Due], plate: Size, is_launch: Bool, frames: Int) -> F64? {
+fn Search.strain(self, due: [Due], plate: Size, visit: Visit, frames: Int) -> F64? {
   average_launch_stop = @average_stop + F64(@launching) / F64(@stage.plates.size)
   runs = @runs[plate]
   var strain = 0.0
   for other in due {
-    if other.plate == plate and is_launch { continue }
+    if other.plate == plate and visit is :launch { continue }
     spare = @spare_before(other, plate, frames) - runs[other.plate]
     if spare < 0 { return none }
     weight = @average_stop + F64(@stage.plates[other.plate].launch)
-    strain += weight * average_launch_stop / (F64(spare) + 3.0 * average_launch_stop)
+    strain += weight * average_launch_stop / (F64(spare) + cushion_stops * average_launch_stop)
   }
 
   strain
@@ -99,7 +120,7 @@ fn Search.strain(self, due: [Due], plate: Size, is_launch: Bool, frames: Int) ->
 
 // Returns each launch, or each spin, that could come just before one of these positions. `caution`
 // is the frames that it's worth spending to ease the strain by one.
-fn Search.steps(edit self, positions: [Position], is_launch: Bool, caution: F64) -> List<Step> {
+fn Search.steps(edit self, positions: [Position], visit: Visit, caution: F64) -> List<Step> {
   var steps = List<Step>()
   for before, position in positions {
     @work += position.due.size * position.due.size
@@ -108,19 +129,13 @@ fn Search.steps(edit self, positions: [Position], is_launch: Bool, caution: F64)
       (plate, run) = (due.plate, @runs[next][due.plate])
       if (plate == next and @stage.plates.size > 1) or due.spare < run { continue }
 
-      frames = run + if is_launch { @stage.plates[plate].launch } else { @stage.plates[plate].spin }
-      extra = position.extra + if is_launch { run } else { frames }
+      times = @stage.plates[plate]
+      frames = run + if visit is :launch { times.launch } else { times.spin }
+      extra = position.extra + if visit is :launch { run } else { frames }
       if @best is some(best) and @launching + extra > best.frames { continue }
 
-      strain = @strain(position.due, plate, is_launch, frames) else continue
-      steps.push(Step {
-        before,
-        plate,
-        is_launch,
-        frames,
-        extra,
-        price: F64(extra) + caution * strain,
-      })
+      strain = @strain(position.due, plate, visit, frames) else continue
+      steps.push(Step { before, plate, visit, frames, extra, price: F64(extra) + caution * strain })
     }
   }
 
@@ -129,7 +144,7 @@ fn Search.steps(edit self, positions: [Position], is_launch: Bool, caution: F64)
 
 fn Search.extended(self, position: Position, step: Step) -> Position {
   due = position.due.filter_map(other => {
-    if other.plate == step.plate and step.is_launch { return none }
+    if other.plate == step.plate and step.visit is :launch { return none }
     Due { ..other, spare: @spare_before(other, step.plate, step.frames) }
   })
 
@@ -163,7 +178,7 @@ fn Search.advance(
   to_launch: [Position],
   to_spin: [Position],
 ) -> List<Position> {
-  var steps = @steps(to_launch, true, pass.caution) + @steps(to_spin, false, pass.caution)
+  var steps = @steps(to_launch, :launch, pass.caution) + @steps(to_spin, :spin, pass.caution)
   steps.sort_by(step => step.price)
   @work += steps.size * work_to_sort
 
@@ -174,8 +189,10 @@ fn Search.advance(
       break
     }
 
-    position =
-      @extended(if step.is_launch { to_launch[step.before] } else { to_spin[step.before] }, step)
+    position = @extended(
+      if step.visit is :launch { to_launch[step.before] } else { to_spin[step.before] },
+      step,
+    )
     sight = Seen { frames: position.ending.frames, spares: position.due.map(due => due.spare) }
     edit rivals = pass.seen.get_or_insert([step.plate] + position.due.map(due => due.plate), [])
     @work += work_to_extend + rivals.size
@@ -187,9 +204,6 @@ fn Search.advance(
 
   kept
 }
-
-const work_to_sort = 20
-const work_to_extend = 200
 
 // Tries the endings with no spins, then those with one, and so on, until none is left or the work
 // has passed `limit`.
@@ -234,7 +248,8 @@ fn searched(show: Show, settings: Settings, to_beat: Opening) -> Opening? {
   var width = if is_exact { Int.max_value() } else { 1 }
   while search.work < limit {
     began = search.work
-    var pass = Pass { width, caution: 8.0 + 32.0 * rng.float() }
+    caution = least_caution + (most_caution - least_caution) * rng.float()
+    var pass = Pass { width, caution }
     search.make_pass(edit pass, joins, limit)
     if pass.is_complete { break }
 
