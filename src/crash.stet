@@ -46,11 +46,5 @@ pub fn draw(film: Film, fall: Fall, plate: Html, tip: Point, color: Str) -> Html
     {shards}
     <text y="{smil.number(tip.y - 14.0)}" font-size="26" font-weight="bold" fill="#ff6b5e" text-anchor="middle">CRASH!</text>
     """
-  below_tip: Html = if tip.x == 0.0 {
-    wreck
-  } else {
-    "<g transform=\"translate({smil.number(tip.x)} 0)\">{wreck}</g>"
-  }
-
-  "{whole}{from_frame(film, lands, below_tip)}"
+  "{whole}{from_frame(film, lands, smil.shifted(tip.x, wreck))}"
 }

@@ -2,7 +2,7 @@
 import markup
 import ./crash
 import ./film { Film, Wobble, wobbles }
-import ./rigging { Pole }
+import ./rigging { Pole, plate_radius }
 import ./smil { Point, number }
 
 const colors: List<Text> = [
@@ -16,10 +16,11 @@ pub const alarming = 0.85
 
 // A plate from above. Its pattern is uneven, so that the eye can follow it round.
 fn face(plate: Size) -> Html {
+  rim = number(plate_radius - 6.0)
   """
-    <circle r="34" fill="#fffaf0"/>
-    <circle r="28" fill="none" stroke="{color(plate)}" stroke-width="10"/>
-    <circle r="28" fill="none" stroke="#2b1840" stroke-width="6" stroke-dasharray="22 9 7 138"/>
+    <circle r="{number(plate_radius)}" fill="#fffaf0"/>
+    <circle r="{rim}" fill="none" stroke="{color(plate)}" stroke-width="10"/>
+    <circle r="{rim}" fill="none" stroke="#2b1840" stroke-width="6" stroke-dasharray="22 9 7 138"/>
     <circle r="11" fill="{color(plate)}"/>
     """
 }
@@ -31,7 +32,7 @@ fn wobbling_plate(plate: Size, seen: [Wobble], lead_in: Size) -> Html {
   // tips toward the audience and shows more of its face.
   squashes = seen.map(wobble => Point { x: 1.0, y: 0.3 + wobble.swing / 150.0 * wobble.turn.cos() })
   dish: Html = """
-    <circle cy="11" r="32" fill="#9d93ad"/>{spinning}
+    <circle cy="11" r="{number(plate_radius - 2.0)}" fill="#9d93ad"/>{spinning}
     """
   tilts = seen.map(wobble => wobble.swing * wobble.turn.sin())
   smil.turned(tilts, smil.scaled(squashes, dish, lead_in), lead_in)
@@ -46,16 +47,15 @@ fn alarm(tip: Point) -> Html {
     """
 }
 
-// In a fan, a name has its plate's color, and a dark edge to set it off from the poles behind it.
+// Among poles, a name has its plate's color, and a dark edge to set it off from those behind it.
 fn name_tag(name: Str, plate: Size, pole: Pole) -> Html {
   (x, y) = (number(pole.tag.x), number(pole.tag.y))
-  if pole.is_fanned {
-    """
-      <text x="{x}" y="{y}" font-size="13" fill="{color(plate)}" stroke="#1b1238" stroke-width="4" stroke-linejoin="round" paint-order="stroke" text-anchor="middle">{name}</text>
-      """
-  } else {
-    """
+  match pole.backdrop {
+    :floor => """
       <text x="{x}" y="{y}" font-size="13" fill="#fff3dc" text-anchor="middle">{name}</text>
+      """
+    :poles => """
+      <text x="{x}" y="{y}" font-size="13" fill="{color(plate)}" stroke="#1b1238" stroke-width="4" stroke-linejoin="round" paint-order="stroke" text-anchor="middle">{name}</text>
       """
   }
 }
@@ -66,10 +66,7 @@ pub fn draw(film: Film, plate: Size, pole: Pole) -> Html {
   // Each plate has its own angle at the seam, or they'd give it away by lining up there.
   seen = wobbles(fades, F64(plate * 137 % 360).to_radians(), film.lead_in)
   tip = pole.tip
-
-  // A fan's long poles sway through less of an angle, so that each plate keeps to its own room.
-  stiffness = if pole.is_fanned { tip.x.hypot(tip.y) / 10.0 } else { 11.0 }
-  var sways = seen.map(wobble => -wobble.swing / stiffness * wobble.turn.sin())
+  var sways = seen.map(wobble => -wobble.swing / pole.stiffness * wobble.turn.sin())
   var danger = fades.map(fade => max(fade - alarming, 0.0) / (1.0 - alarming))
   var top: Html = """
     <g transform="translate({number(tip.x)} {number(tip.y - 3.0)})">{wobbling_plate(plate, seen, film.lead_in)}</g>
@@ -92,11 +89,10 @@ pub fn draw(film: Film, plate: Size, pole: Pole) -> Html {
     }
   }
 
-  line = if tip.x == 0.0 { "V{number(tip.y)}" } else { "L{number(tip.x)} {number(tip.y)}" }
   swaying = smil.turned(
     sways,
     """
-      <path d="M0 0{line}" stroke="#f1d9a7" stroke-width="2.6"/>{top}
+      <path d="{smil.line_to(tip)}" stroke="#f1d9a7" stroke-width="2.6"/>{top}
       """,
     film.lead_in,
   )

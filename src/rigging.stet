@@ -5,13 +5,23 @@ import ./smil { Point }
 import ./stage { Stage }
 import ./view { Place, View }
 
-// `tip` and `tag` are measured from the foot. `tag` is the middle of the name's baseline.
-pub data Pole { place: Place, tip: Point, tag: Point, is_fanned: Bool }
+// What a name is written on.
+pub type Backdrop = floor | poles
+
+// All that's needed to draw a pole, whether it's upright or in a fan. Its points are measured from
+// its foot.
+pub data Pole {
+  place: Place,
+  tip: Point,
+  stiffness: F64,  // the degrees that its plate tilts for each that it sways
+  tag: Point,      // the middle of the name's baseline
+  backdrop: Backdrop,
+}
 
 // A larger fan wouldn't fit under the heading.
 const most_in_fan = 4
 
-const plate_radius = 34.0
+pub const plate_radius = 34.0
 pub const glow_radius = 58.0
 
 // In a fan, a glow ends where the next plate begins.
@@ -33,7 +43,7 @@ fn shift_into_view(place: Place, middle: F64, reach: F64) -> F64 {
 // Upright poles have three heights, so that neighbors' plates are less likely to overlap.
 fn upright(plate: Size, place: Place) -> Pole {
   tip = Point { x: 0.0, y: -132.0 - 15.0 * F64(plate % 3) }
-  Pole { place, tip, tag: Point { x: 0.0, y: 23.0 }, is_fanned: false }
+  Pole { place, tip, stiffness: 11.0, tag: Point { x: 0.0, y: 23.0 }, backdrop: :floor }
 }
 
 // The plates rise toward the middle of the picture, and a long name runs on that way, under the
@@ -50,7 +60,9 @@ fn fan(names: [Str], place: Place, slide: F64) -> List<Pole> {
 
     run_on = max(half_width(names[rank]) - plate_radius, 0.0)
     tag = Point { x: tip.x + inward * run_on, y: tip.y + tag_drop }
-    Pole { place, tip, tag, is_fanned: true }
+
+    // A longer pole sways through less of an angle, so that each plate keeps to its own room.
+    Pole { place, tip, stiffness: tip.x.hypot(tip.y) / 10.0, tag, backdrop: :poles }
   })
 }
 

@@ -21,6 +21,16 @@ pub fn number(value: F64, places: u8 = 1) -> Text {
   if brief == "-0" { "0" } else { brief }
 }
 
+// Returns a path from the origin to a point. One that's vertical can be written more briefly.
+pub fn line_to(end: Point) -> Text {
+  if end.x == 0.0 { "M0 0V{number(end.y)}" } else { "M0 0L{number(end.x)} {number(end.y)}" }
+}
+
+// Moves it to the right, and leaves it there. What doesn't move needs no group around it.
+pub fn shifted(x: F64, take content: Html) -> Html {
+  if x == 0.0 { content } else { "<g transform=\"translate({number(x)} 0)\">{content}</g>" }
+}
+
 // Html won't put data in an animation's values, which could animate a link. These are only ever
 // numbers and this module's own words.
 fn animation(tag: Str, values: [Text], length: Int, playing: Playing) -> Html {
@@ -96,6 +106,13 @@ pub fn shown(is_shown: [Bool], content: Html, lead_in: Size = 0) -> Html {
 
 expect [0.0, -0.04, 10.0, 100.26, -3.5].map(value => number(value))
   == ["0", "0", "10", "100.3", "-3.5"]
+
+test "a vertical line and a shift of nothing are written briefly" {
+  expect line_to(Point { x: 0.0, y: -132.0 }) == "M0 0V-132"
+  expect line_to(Point { x: 46.0, y: -183.0 }) == "M0 0L46 -183"
+  expect shifted(0.0, "<path/>").xml() == "<path/>"
+  expect shifted(-46.0, "<path/>").xml() == `<g transform="translate(-46 0)"><path/></g>`
+}
 
 test "three values make two frames" {
   svg = turned([1.0, 2.5, 1.0], "<path/>").xml()
