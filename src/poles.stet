@@ -3,6 +3,7 @@ import markup
 import ./crash
 import ./film { Film, Wobble, wobbles }
 import ./rigging { Pole, plate_radius }
+import ./show { Fall }
 import ./smil { Point, number }
 
 const colors: List<Text> = [
@@ -38,13 +39,58 @@ fn wobbling_plate(plate: Size, seen: [Wobble], lead_in: Size) -> Html {
   smil.turned(tilts, smil.scaled(squashes, dish, lead_in), lead_in)
 }
 
-fn alarm(tip: Point) -> Html {
-  """
+// Returns the fall, if it's this plate's.
+fn fall_of(film: Film, plate: Size) -> Fall? {
+  if film.fall is some(fall) and fall.plate == plate { fall } else { none }
+}
+
+// Once a plate has fallen, its pole's sway and its glow die away.
+fn dying_away(take values: List<F64>, fall: Fall?) -> List<F64> {
+  fallen = fall else return values
+  for frame in fallen.frame + 1..values.size { values[frame] = values[frame - 1] * 0.7 }
+  values
+}
+
+// Draws the plate on its pole's tip, from any launch to any crash.
+fn plate_on_tip(film: Film, plate: Size, tip: Point, seen: [Wobble]) -> Html {
+  wobbling: Html = """
+    <g transform="translate({number(tip.x)} {number(tip.y - 3.0)})">{wobbling_plate(plate, seen, film.lead_in)}</g>
+    """
+  launched = if film.presence(plate) is some(shares) {
+    smil.faded(shares, wobbling, film.lead_in)
+  } else {
+    wobbling
+  }
+
+  fall = fall_of(film, plate) else return launched
+  crash.draw(film, fall, launched, tip, color(plate))
+}
+
+// Draws the pole and its plate. It sways against the plate's tilt, and stands still while it's
+// bare.
+fn swaying_pole(film: Film, plate: Size, pole: Pole, seen: [Wobble]) -> Html {
+  presence = film.presence(plate) else List.filled(seen.size, 1.0)
+  sways = List.filled_by(seen.size, frame => {
+    -seen[frame].swing / pole.stiffness * seen[frame].turn.sin() * presence[frame]
+  })
+
+  loaded: Html = """
+    <path d="{smil.line_to(pole.tip)}" stroke="#f1d9a7" stroke-width="2.6"/>{plate_on_tip(film, plate, pole.tip, seen)}
+    """
+  smil.turned(dying_away(sways, fall_of(film, plate)), loaded, film.lead_in)
+}
+
+// Draws the glow that warns of a near disaster.
+fn glow(film: Film, plate: Size, tip: Point, fades: [F64]) -> Html {
+  danger = fades.map(fade => max(fade - alarming, 0.0) / (1.0 - alarming))
+  opacities = dying_away(danger, fall_of(film, plate)).map(share => share.sqrt())
+  alarm: Html = """
     <g transform="translate({number(tip.x)} {number(tip.y)})">
     <circle r="{number(rigging.glow_radius)}" fill="url(#alarm)"/>
     <text y="-34" font-size="30" font-weight="bold" fill="#ffe9e3" text-anchor="middle">!</text>
     </g>
     """
+  smil.faded(opacities, alarm, film.lead_in)
 }
 
 // Among poles, a name has its plate's color, and a dark edge to set it off from those behind it.
@@ -65,41 +111,10 @@ pub fn draw(film: Film, plate: Size, pole: Pole) -> Html {
 
   // Each plate has its own angle at the seam, or they'd give it away by lining up there.
   seen = wobbles(fades, F64(plate * 137 % 360).to_radians(), film.lead_in)
-  tip = pole.tip
-  var sways = seen.map(wobble => -wobble.swing / pole.stiffness * wobble.turn.sin())
-  var danger = fades.map(fade => max(fade - alarming, 0.0) / (1.0 - alarming))
-  var top: Html = """
-    <g transform="translate({number(tip.x)} {number(tip.y - 3.0)})">{wobbling_plate(plate, seen, film.lead_in)}</g>
-    """
-
-  if film.presence(plate) is some(shares) {
-    top = smil.faded(shares, top, film.lead_in)
-
-    // A bare pole stands still.
-    for frame, share in shares { sways[frame] *= share }
-  }
-
-  if film.fall is some(fall) and fall.plate == plate {
-    top = crash.draw(film, fall, top, tip, color(plate))
-
-    // The pole comes to rest once it's bare.
-    for frame in fall.frame + 1..sways.size {
-      sways[frame] = sways[frame - 1] * 0.7
-      danger[frame] = danger[frame - 1] * 0.7
-    }
-  }
-
-  swaying = smil.turned(
-    sways,
-    """
-      <path d="{smil.line_to(tip)}" stroke="#f1d9a7" stroke-width="2.6"/>{top}
-      """,
-    film.lead_in,
-  )
   pole.place.draw("""
-    {smil.faded(danger.map(share => share.sqrt()), alarm(tip), film.lead_in)}
+    {glow(film, plate, pole.tip, fades)}
     <ellipse cy="2" rx="22" ry="6" fill="#000" opacity="0.25"/>
-    {swaying}
+    {swaying_pole(film, plate, pole, seen)}
     <path d="M-13 1Q0 7 13 1L3 -13H-3Z" fill="{color(plate)}"/>
     {name_tag(film.stage.plates[plate].name, plate, pole)}
     """)
