@@ -31,6 +31,21 @@ test "saves the picture and prints the cue sheet" with scenarios {
   })
 }
 
+const readme: Str = embed "../../README.md"
+const rehearsal: Str = embed "../../examples/rehearsal.stage"
+
+fn indented(text: Str) -> Text {
+  text.lines().map(line => if line == "" { "" } else { "    {line}" }).join("\n")
+}
+
+test "the README's example runs as it's shown" with scenarios {
+  with_tool(() => {
+    result = run_command("- -o rehearsal.svg", input: rehearsal)
+    expect result.exit_code == 0 and result.stdout != ""
+    expect readme.contains(indented(rehearsal)) and readme.contains(indented(result.stdout))
+  })
+}
+
 const square = """
   speed 2
   plate A at 0 0 lasts 20 spin 1
